@@ -1,0 +1,25 @@
+// What a speaker can press, and when.
+import unicode
+
+// Milliseconds since the call began. The bound is the most that any JSON reader keeps exact.
+pub type Millis = Int where 0 <= it < 1 << 53
+
+// One character as a person sees it, so that a backspace never leaves half of an emoji.
+pub type Character = Text where is_character(it)
+
+// `hang_up` follows a speaker's last keystroke. Without it, nobody could tell that the end of their
+// typing was lost.
+pub type Key = character(Character) | enter | backspace | hang_up
+
+// Each speaker numbers their own keystrokes from 0, and a copy has the number of its original.
+pub data Keystroke { number: Size, at: Millis, key: Key }
+
+fn is_character(text: Str) -> Bool { unicode.grapheme_count(text) == 1 and is_safe_to_print(text) }
+
+// A control character could move a terminal's cursor, and so erase another speaker's words.
+fn is_safe_to_print(text: Str) -> Bool { text.chars.all(c => not c.is_unsafe_to_print()) }
+
+test "a character is what a person sees as one" {
+  expect Character.of(each("a", " ", "e\u{301}", "🇬🇧", "👩‍👩‍👧", "❤️")) is not none
+  expect Character.of(each("", "ab", "\r", "\n", "\u{8}", "\u{1b}", "\u{202e}")) is none
+}

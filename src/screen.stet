@@ -1,0 +1,43 @@
+// Applies one speaker's keystrokes, to give the text that they left standing.
+import ./keys { Character, Keystroke, Millis }
+
+// Keystrokes of which no copy arrived: those from the number `first` up to, but not including,
+// `end`. If `end` is none, it's all the rest of the speaker's typing.
+pub data Gap { first: Int, end: Int? }
+
+// A gap's own time is unknown, so it has that of the next keystroke, or else of the one before.
+pub type Event = keystroke(Keystroke) | gap(Gap, at: Millis)
+
+pub type Symbol = character(Character) | line_break | mark(Gap)
+
+// `pause` is how long the speaker had been idle before they typed at this place in the text.
+pub data Piece { symbol: Symbol, at: Millis, pause: Int }
+
+pub fn replay(events: [Event]) -> List<Piece> {
+  var pieces = List<Piece>(), last_at: Millis = 0, pause = 0
+  for event in events {
+    match event {
+      :gap(gap, at) => pieces.push(Piece { symbol: :mark(gap), at, pause: 0 })
+      :keystroke(Keystroke { at, key, .. }) => {
+        pause = max(pause, at - last_at)
+        last_at = at
+        match key {
+          :character(character) => {
+            pieces.push(Piece { symbol: :character(character), at, pause: replace(edit pause, 0) })
+          }
+          :enter => pieces.push(Piece { symbol: :line_break, at, pause: replace(edit pause, 0) })
+          // A correction takes over the pause of what it replaces, and so stays in the same turn.
+          :backspace => if erase_last(edit pieces) is some(erased) { pause = erased.pause }
+          :hang_up => {}
+        }
+      }
+    }
+  }
+
+  pieces
+}
+
+// Returns the piece that was erased. A backspace stops at a mark, since it was aimed at lost text.
+fn erase_last(edit pieces: List<Piece>) -> Piece? {
+  if (try pieces.last()).symbol is :mark(_) { none } else { pieces.pop() }
+}
