@@ -1,0 +1,42 @@
+// The speaker types keystrokes 0 to 4, a second apart, and hangs up with number 5.
+fn typed(number: Size) -> Keystroke {
+  Keystroke { number, at: number * 1000, key: if number == 5 { :hang_up } else { :character("a") } }
+}
+
+fn outline(arrivals: [Size]) -> Text {
+  var inbox = Inbox.new()
+  for number in arrivals { _ = inbox.add(typed(number)) }
+  words: List<Text> = inbox.events().map(event => match event {
+    :keystroke(keystroke) => "{keystroke.number}"
+    :gap(Gap { first, end: some(end) }, _) => "({first}..{end})"
+    :gap(Gap { first, end: none }, _) => "({first}..)"
+  })
+
+  words.join(" ")
+}
+
+test "copies count once, in whatever order they come" {
+  expect outline([0, 0, 1, 0, 1, 2, 3, 4, 5, 5]) == "0 1 2 3 4 5"
+  expect outline([5, 4, 3, 2, 3, 1, 0, 4]) == "0 1 2 3 4 5"
+}
+
+test "a gap is found at the start, in the middle and at the end" {
+  expect outline([2, 3, 4, 5]) == "(0..2) 2 3 4 5"
+  expect outline([0, 2, 5]) == "0 (1..2) 2 (3..5) 5"
+  expect outline([0, 1]) == "0 1 (2..)"
+  expect outline([]) == "(0..)"
+}
+
+test "a huge gap costs no more than a small one" {
+  var inbox = Inbox.new()
+  expect inbox.add(Keystroke { number: 1 << 56, at: 7, key: :hang_up })
+  expect inbox.events()[0] == :gap(Gap { first: 0, end: 1 << 56 }, 7)
+}
+
+test "a copy that differs is reported, and the first one stands" {
+  var inbox = Inbox.new()
+  expect inbox.add(typed(0))
+  expect inbox.add(typed(0))
+  expect not inbox.add(Keystroke { ..typed(0), key: :backspace })
+  expect inbox.events()[0] == :keystroke(typed(0))
+}
