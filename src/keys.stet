@@ -1,5 +1,7 @@
-// What a speaker can press, and when.
+// Who pressed what, and when.
 import unicode
+
+pub type Name = Text where is_name(it), "must be a name, with no control characters or outer spaces"
 
 // Milliseconds since the call began. The bound is the most that any JSON reader keeps exact.
 pub type Millis = Int where 0 <= it < 1 << 53
@@ -14,6 +16,10 @@ pub type Key = character(Character) | enter | backspace | hang_up
 // Each speaker numbers their own keystrokes from 0, and a copy has the number of its original.
 pub data Keystroke { number: Size, at: Millis, key: Key }
 
+fn is_name(text: Str) -> Bool {
+  not text.is_empty() and unicode.trim(text) == text and is_safe_to_print(text)
+}
+
 fn is_character(text: Str) -> Bool { unicode.grapheme_count(text) == 1 and is_safe_to_print(text) }
 
 // A control character could move a terminal's cursor, and so erase another speaker's words.
@@ -22,4 +28,9 @@ fn is_safe_to_print(text: Str) -> Bool { text.chars.all(c => not c.is_unsafe_to_
 test "a character is what a person sees as one" {
   expect Character.of(each("a", " ", "e\u{301}", "🇬🇧", "👩‍👩‍👧", "❤️")) is not none
   expect Character.of(each("", "ab", "\r", "\n", "\u{8}", "\u{1b}", "\u{202e}")) is none
+}
+
+test "a name can head a turn" {
+  expect Name.of(each("Ann", "Aunt Zoë", "陈")) is not none
+  expect Name.of(each("", " Ann", "Ann\u{a0}", "Ann\nBen")) is none
 }
