@@ -1,0 +1,52 @@
+fn read_all(text: Str) -> Map<Name, List<Keystroke>> {
+  var reader = Reader.new()
+  for line in text.lines() { reader.add_line(line) }
+  reader.finish()
+}
+
+fn times_of(text: Str) -> List<Int> { read_all(text)["Ann"].map(keystroke => keystroke.at) }
+
+test "each speaker's keys are numbered, and end with a hang-up" {
+  typing = read_all("# A comment\n1 Ann: a\n\n0.25 Aunt Zoë: :\n2 Ann: \\b\n")
+  expect typing.keys() == ["Ann", "Aunt Zoë"]
+  expect typing["Ann"] == [
+    Keystroke { number: 0, at: 1000, key: :character("a") },
+    Keystroke { number: 1, at: 2000, key: :backspace },
+    Keystroke { number: 2, at: 2000, key: :hang_up },
+  ]
+
+  expect typing["Aunt Zoë"][0] == Keystroke { number: 0, at: 250, key: :character(":") }
+}
+
+test "keys are spread over a range of time" {
+  expect times_of("1-2 Ann: abcd") == [1000, 1333, 1666, 2000, 2000]
+  expect times_of("1-2 Ann: a") == [1000, 1000]
+  expect times_of("1 Ann: ab") == [1000, 1000, 1000]
+  expect times_of("0-9007199254740.991 Ann: abc")[1] == (1 << 52) - 1
+}
+
+test "escapes, spaces and emoji are one key each" {
+  expect parse_keys(`\b\n\s\\n 👍🏽`) == [
+    :backspace,
+    :enter,
+    :character(" "),
+    :character("\\"),
+    :character("n"),
+    :character(" "),
+    :character("👍🏽"),
+  ]
+}
+
+test "a wrong line is refused" {
+  expect read_all(each("hello", "1 Ann", "1 Ann:a", "1 Ann: ")) fails :bad_form
+  expect read_all("{each("x", "-1", "1-", "0.0001", "9007199254741")} Ann: a") fails :bad_time
+  expect read_all(each("1 : a", "1  Ann: a")) fails :bad_name
+  expect read_all(each(`1 Ann: \x`, `1 Ann: a\`, `1 Ann: \é`)) fails :bad_escape
+  expect read_all("1 Ann: \u{1b}[2K") fails :control_character
+  expect read_all(each("2-1 Ann: a", "1-3 Ann: ab\n2 Ann: c")) fails :time_goes_back
+}
+
+test "a line that isn't UTF-8 is refused" {
+  var reader = Reader.new()
+  expect reader.add_line([0xff]) fails :not_utf8
+}
