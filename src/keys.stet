@@ -1,4 +1,5 @@
 // Who pressed what, and when.
+import json { Json }
 import unicode
 
 pub type Name = Text where is_name(it), "must be a name, with no control characters or outer spaces"
@@ -15,6 +16,33 @@ pub type Key = character(Character) | enter | backspace | hang_up
 
 // Each speaker numbers their own keystrokes from 0, and a copy has the number of its original.
 pub data Keystroke { number: Size, at: Millis, key: Key }
+
+pub Keystroke is Json
+
+// A key is written as a browser names it. No name is a single character, so they can't be mixed up.
+pub Key is Shown {
+  fn text(self) -> Text {
+    match self {
+      :character(character) => character
+      :enter => "Enter"
+      :backspace => "Backspace"
+      :hang_up => "HangUp"
+    }
+  }
+}
+
+pub Key is FromText {
+  misfit = "must be one printable character, Enter, Backspace or HangUp"
+
+  fn read(text: Str) -> Key? {
+    match text {
+      "Enter" => :enter
+      "Backspace" => :backspace
+      "HangUp" => :hang_up
+      else => :character(try Character.of(text))
+    }
+  }
+}
 
 fn is_name(text: Str) -> Bool {
   not text.is_empty() and unicode.trim(text) == text and is_safe_to_print(text)

@@ -1,4 +1,5 @@
 // Packs keystrokes into packets, each of which repeats what was new in the few before it.
+import json { Json }
 import ./keys { Keystroke, Name }
 
 // What's typed in one interval is sent together at its end. RFC 4103 recommends this length.
@@ -8,6 +9,8 @@ const interval_ms = 300
 pub type Copies = Int where 0 <= it <= 9
 
 pub data Packet { speaker: Name, sent: Int, copies: List<Keystroke>, new: List<Keystroke> }
+
+pub Packet is Json
 
 // Returns everyone's packets, in the order that they're sent.
 pub fn send_all(typing: Map<Name, List<Keystroke>>, copies: Copies) -> List<Packet> {
