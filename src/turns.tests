@@ -1,0 +1,77 @@
+import ./screen { Gap }
+
+// A script has a column for each second, in which _ is no key, / is Enter and # is a mark.
+fn speech(speaker: Name, script: Str) -> Speech {
+  var pieces = List<Piece>(), last_at = 0
+  for second, c in script.char_list() {
+    at = second * 1000
+    match c {
+      '_' => {}
+      '#' => pieces.push(Piece { symbol: :mark(Gap { first: 0, end: 1 }), at, pause: 0 })
+      else => {
+        symbol: Symbol = if c == '/' { :line_break } else { :character("{c}") }
+        pieces.push(Piece { symbol, at, pause: at - last_at })
+        last_at = at
+      }
+    }
+  }
+
+  Speech { speaker, pieces }
+}
+
+fn outline(turn: Turn) -> Text {
+  var text = "{turn.speaker}{if turn.follows_mark { "#" } else { "" }}:"
+  for symbol in turn.symbols {
+    match symbol {
+      :character(character) => text.add(character)
+      :line_break => text.add("/")
+      :mark(_) => text.add("#")
+    }
+  }
+
+  text
+}
+
+fn turns_of(a: Str, b: Str) -> List<Text> {
+  arrange([speech("A", a), speech("B", b)]).map(turn => outline(turn))
+}
+
+test "people who type at once each keep their words together" {
+  expect turns_of("hello there", "_good day") == ["A:hello there", "B:good day"]
+  expect turns_of("_hello", "hi") == ["B:hi", "A:hello"]
+  expect turns_of("hello", "hi") == ["A:hello", "B:hi"]
+}
+
+test "another speaker comes in after Enter" {
+  expect turns_of("hi/bye", "_yo") == ["A:hi/", "B:yo", "A:bye"]
+}
+
+test "another speaker comes in at a pause, which has to be longer inside a word" {
+  expect turns_of("hi _bye", "_yo") == ["A:hi bye", "B:yo"]
+  expect turns_of("hi __bye", "_yo") == ["A:hi ", "B:yo", "A:bye"]
+  expect turns_of("hi?__bye", "_yo") == ["A:hi?", "B:yo", "A:bye"]
+  expect turns_of("hi__ bye", "_yo") == ["A:hi ", "B:yo", "A:bye"]
+  expect turns_of("hi________bye", "_yo") == ["A:hibye", "B:yo"]
+  expect turns_of("hi_________bye", "_yo") == ["A:hi", "B:yo", "A:bye"]
+}
+
+test "a turn goes on if nobody else comes in" {
+  expect turns_of("hi/____________bye", "") == ["A:hi/bye"]
+}
+
+test "stray spaces and Enters make no turn" {
+  expect turns_of("hi/______bye", "____ /") == ["A:hi/bye"]
+  expect turns_of("hi/______ /", "____yo") == ["A:hi/ /", "B:yo"]
+}
+
+test "a mark between two turns touches both, unless the first was finished" {
+  expect turns_of("hi______#ye", "___yo") == ["A:hi#", "B:yo", "A#:ye"]
+  expect turns_of("hi______#/", "___yo") == ["A:hi#", "B:yo", "A#:/"]
+  expect turns_of("hi/_____#ye", "___yo") == ["A:hi/", "B:yo", "A:#ye"]
+}
+
+test "words stay in order if a clock goes back" {
+  var ann = speech("A", "__a/b")
+  ann.pieces[2].at = 0
+  expect arrange([ann]).map(turn => outline(turn)) == ["A:a/b"]
+}
