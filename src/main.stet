@@ -2,13 +2,15 @@ import cli
 import io
 import ./call_file
 import ./packets
+import ./transcript
 import ./typing
 
-// Turns timed typing into a saved live text call.
+// Turns timed typing into a saved live text call, and a saved call into a transcript.
 data Options { command: Command }
 
 type Command =
   | encode(typing: cli.FileOrDash?, Encode)  // print timed typing as a call's packets
+  | decode(call: cli.FileOrDash?)            // print a saved call as a transcript
 
 data Encode {
   copies: packets.Copies = 2,  // repeat each keystroke in N later packets
@@ -16,6 +18,7 @@ data Encode {
 
 Options is cli.Cli { command as "COMMAND" }
 
+const exit_damaged: u8 = 1
 const exit_bad_input: u8 = 2
 const exit_output_lost: u8 = 3
 
@@ -24,11 +27,8 @@ fn encode(input: Path?, copies: packets.Copies) -> u8 {
   io.reader_or_stdin(input).each_line(line => {
     line_number += 1
     reader.add_line(line)
-  }) catch e {
-    return match e {
-      typing.Problem(problem) => report_line(exit_bad_input, line_number, problem.message)
-      io.Error(reason) => io.report(exit_bad_input, "livetext: {reason}")
-    }
+  }) catch typing.Problem(problem) {
+    return report_line(exit_bad_input, line_number, problem.message)
   }
 
   keystrokes = reader.finish()
@@ -39,6 +39,25 @@ fn encode(input: Path?, copies: packets.Copies) -> u8 {
   0
 }
 
+// A damaged packet is as good as a lost one, so it's reported, and the rest of the call is still
+// read.
+fn decode(input: Path?) -> u8 {
+  var reader = io.reader_or_stdin(input), line_number = 1, exit_code: u8 = 0
+  header = reader.read_line() else return io.report(exit_bad_input, "livetext: the call is empty")
+  var receiver = call_file.read_header(header)
+    else return report_line(exit_bad_input, 1, "expected a call's header, which lists its speakers")
+  reader.each_line(line => {
+    line_number += 1
+    if call_file.read_packet(edit receiver, line) is some(damage) {
+      exit_code = report_line(exit_damaged, line_number, damage.text())
+    }
+  })
+
+  text = transcript.write(receiver.speeches())
+  io.with_stdout(add => add(text)) catch e { return report_lost_output(e) }
+  exit_code
+}
+
 fn report_line(exit_code: u8, line_number: Int, message: LogLine) -> u8 {
   io.report(exit_code, "livetext: line {line_number}: {message}")
 }
@@ -47,9 +66,15 @@ fn report_lost_output(error: io.Error) -> u8 {
   io.report(exit_output_lost, "livetext: the output is incomplete: {error}")
 }
 
+// Fails if the input can't be read.
+fn run(command: Command) -> u8 {
+  match command {
+    :encode(file, settings) => encode(file?.path(), settings.copies)
+    :decode(file) => decode(file?.path())
+  }
+}
+
 fn main() -> u8 {
   options = cli.read<Options>("livetext") catch e { return cli.report(e) }
-  match options.command {
-    :encode(file, settings) => encode(file?.path(), settings.copies)
-  }
+  run(options.command) catch e { io.report(exit_bad_input, "livetext: {e}") }
 }

@@ -6,3 +6,13 @@ printf '%s\n' '0-1.2 Ann: Hello' > typing
 "$PROGRAM" encode typing > call
 test "$(wc -l < call)" = 8
 test "$(grep -c '"key":"H"' call)" = 3
+
+test "$("$PROGRAM" decode call | sed -n 2p)" = '  Hello'
+test "$(sed 3,4d call | "$PROGRAM" decode | sed -n 2p)" = '  Hello'
+test "$(sed 3,5d call | "$PROGRAM" decode - | sed -n 2p)" = '  H[text lost]llo'
+
+# A transcript that couldn't be saved mustn't look like a success.
+code=0
+"$PROGRAM" decode call > /dev/full 2> err || code=$?
+test "$code" = 3
+grep -q 'the output is incomplete' err
