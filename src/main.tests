@@ -1,5 +1,5 @@
 // These tests run the real main on a simulated machine.
-import server/scenarios { CommandResult, run_command, start_command }
+import server/scenarios { CommandResult, run_command, start_command, write_file }
 
 fn with_tool(scene: fn()) {
   scenarios.run(main, autostart: false, files: [("typing", "0.1 Ann: a\n0.4 Ann: \\b\n")], scene)
@@ -112,5 +112,139 @@ test "what isn't a call is refused" with scenarios {
       == CommandResult { exit_code: 2, stderr: "livetext: the call is empty\n" }
     expect run_command("decode x")
       == CommandResult { exit_code: 2, stderr: "livetext: \"x\": no such file or folder\n" }
+  })
+}
+
+type Person = ann | ben | mum
+type Press = letter | space | enter | backspace
+type Delay = Int where 0 <= it <= 4
+type FewCopies = Int where 0 <= it <= 3
+type OutageLength = Int where 1 <= it <= 12
+type Fate = arrives | late | twice | lost(OutageLength)
+
+data Step { person: Person, delay: Delay, press: Press }
+
+const delays_ms = [0, 150, 300, 4000, 12_000]
+
+// Each step has a letter of its own, so that one that's doubled or moved can't pass for another.
+fn letter_for(index: Int) -> Char { Char.of(u32(0x4e00 + index)) else panic("it's a Han letter") }
+
+fn typing_for(steps: [Step]) -> Text {
+  var text = "", at = 0
+  for index, step in steps {
+    at += delays_ms[step.delay]
+    key = match step.press {
+      :letter => "{letter_for(index)}"
+      :space => " "
+      :enter => `\n`
+      :backspace => `\b`
+    }
+
+    text.add("{at / 1000}.{(at % 1000).zero_pad(3)} {step.person.name}: {key}\n")
+  }
+
+  text
+}
+
+// The fates repeat for as long as there are packets.
+fn deliver(sent: [Str], fates: [Fate]) -> List<Str> {
+  if fates.is_empty() { return copy sent }
+  var on_time = List<Str>(), late = List<Str>(), outage_end = 0
+  for index, line in sent {
+    if index < outage_end { continue }
+    match fates[index % fates.size] {
+      :arrives => on_time.push(line)
+      :late => late.push(line)
+      :twice => on_time.extend([line, line])
+      :lost(length) => outage_end = index + length
+    }
+  }
+
+  on_time + late.reversed()
+}
+
+fn has_arrived(person: Person, number: Int, delivered: [Str]) -> Bool {
+  delivered.any(
+    line => line.contains("\"{person.name}\"") and line.contains("\"number\":{number},")
+  )
+}
+
+// Works out from SPEC.md's words what should be left of a person's typing, with # for a mark.
+fn model(person: Person, steps: [Step], delivered: [Str]) -> Text {
+  var text = "", number = 0
+  for index, step in steps {
+    if step.person != person { continue }
+    if not has_arrived(person, number, delivered) {
+      if not text.ends_with("#") { text.add("#") }
+    } else {
+      match step.press {
+        :letter => text.push_char(letter_for(index))
+        :space | :enter => text.add(" ")
+        :backspace => if not text.ends_with("#") { _ = text.pop() }
+      }
+    }
+
+    number += 1
+  }
+
+  text
+}
+
+fn text_under_name(person: Person, printed: Str) -> Text {
+  var text = ""
+  for block in printed.split_text("\n\n") {
+    if block.starts_with(person.name) and block.cut('\n') is (_, some(lines)) { text.add(lines) }
+  }
+
+  text.replace("[text lost]", "#")
+}
+
+// Leaves out what depends on where the turns are cut: spacing, and a mark's repeats.
+fn without_layout(text: Str) -> List<Char> {
+  var kept = List<Char>()
+  for c in text.chars {
+    if not c.is_space() and not (c == '#' and kept.last() == '#') { kept.push(c) }
+  }
+
+  kept
+}
+
+test "whatever happens to the packets, each person's text matches a simple model" (
+  steps: List<Step>,
+  fates: List<Fate>,
+  copies: FewCopies,
+) with scenarios {
+  with_tool(() => {
+    encoded = run_command("encode --copies {copies}", input: typing_for(steps))
+    lines = encoded.stdout.lines()
+    delivered = deliver(lines[1..], fates)
+    decoded = run_command("decode", input: ([lines[0]] + delivered).join("\n"))
+    expect decoded == CommandResult { stdout: decoded.stdout }
+
+    expected = Person.all.map(person => model(person, steps, delivered))
+    for index, person in Person.all {
+      expect without_layout(text_under_name(person, decoded.stdout))
+        == without_layout(expected[index])
+    }
+
+    if not expected.any(text => text.has('#')) {
+      expect decoded == run_command("decode", input: encoded.stdout)
+    }
+  })
+}
+
+test "a call with any one byte damaged is refused or read, and never crashes" (
+  position: u16,
+  new_byte: u8?,
+) with scenarios {
+  with_tool(() => {
+    var bytes = copy run_command("encode typing").stdout.bytes
+    index = Int(position) % bytes.size
+    if new_byte is some(byte) { bytes[index] = byte } else { bytes.truncate(index) }
+    write_file("call", bytes)
+    decoded = run_command("decode call")
+    expect decoded.exit_code <= 2
+    expect (decoded.exit_code == 0) == decoded.stderr.is_empty()
+    expect decoded.stdout.chars.all(c => c == '\n' or not c.is_unsafe_to_print())
   })
 }
