@@ -14,8 +14,12 @@ pub type Symbol = character(Character) | line_break | mark(Gap)
 pub data Piece { symbol: Symbol, at: Millis, pause: Int }
 
 pub fn replay(events: [Event]) -> List<Piece> {
+  claim result.map(piece => piece.symbol) == left_standing(events)
+
   var pieces = List<Piece>(), last_at: Millis = 0, pause = 0
-  for event in events {
+  for index, event in events {
+    invariant pieces.map(piece => piece.symbol) == left_standing(events[..index])
+
     match event {
       :gap(gap, at) => pieces.push(Piece { symbol: :mark(gap), at, pause: 0 })
       :keystroke(Keystroke { at, key, .. }) => {
@@ -40,4 +44,40 @@ pub fn replay(events: [Event]) -> List<Piece> {
 // Returns the piece that was erased. A backspace stops at a mark, since it was aimed at lost text.
 fn erase_last(edit pieces: List<Piece>) -> Piece? {
   if (try pieces.last()).symbol is :mark(_) { none } else { pieces.pop() }
+}
+
+// The text that these events leave, with each one applied once and in order.
+pub spec fn left_standing(events: [Event]) -> [Symbol] {
+  last = events.last() else return []
+  after_event(left_standing(events[..events.size - 1]), last)
+}
+
+spec fn after_event(text: [Symbol], event: Event) -> [Symbol] {
+  match event {
+    :gap(gap, _) => text + [:mark(gap)]
+    :keystroke(keystroke) => match keystroke.key {
+      :character(character) => text + [:character(character)]
+      :enter => text + [:line_break]
+      :backspace if text.last() is some(:character(_) | :line_break) => text[..text.size - 1]
+      :backspace | :hang_up => text
+    }
+  }
+}
+
+// Whatever follows a gap, its mark stays, and so does all the text before it.
+pub proof fn marks_are_permanent(before: [Event], gap: Gap, at: Millis, after: [Event]) {
+  claim left_standing(before + [:gap(gap, at)] + after)
+    == left_standing(before) + [:mark(gap)] + left_standing(after)
+
+  if after.size > 0 {
+    marks_are_permanent(before, gap, at, after[..after.size - 1])
+  }
+}
+
+// The text has a mark for each gap, and no other marks.
+pub proof fn marks_are_the_gaps(events: [Event], gap: Gap) {
+  claim left_standing(events).has(:mark(gap))
+    == events.any(event => event is :gap(it, _) and it == gap)
+
+  if events.size > 0 { marks_are_the_gaps(events[..events.size - 1], gap) }
 }
