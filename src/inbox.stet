@@ -2,27 +2,74 @@
 import ./keys { Keystroke, Millis }
 import ./screen { Event, Gap }
 
-pub type Inbox { by_number: Map<Int, Keystroke> }
+pub type Inbox { pub readonly by_number: Map<Int, Keystroke> }
+  claim every number, keystroke in @by_number { keystroke.number == number }
 
-pub fn Inbox.new() -> Inbox { Inbox { by_number: Map() } }
+pub fn Inbox.new() -> Inbox {
+  claim result.by_number.is_empty()
+
+  Inbox { by_number: Map() }
+}
 
 // Keeps the first copy of each keystroke. Returns false if this one contradicts that copy.
 pub fn Inbox.add(edit self, keystroke: Keystroke) -> Bool {
+  claim @by_number.get(keystroke.number) == ((old @by_number).get(keystroke.number) else keystroke)
+  claim every other: Int {
+    other == keystroke.number or @by_number.get(other) == (old @by_number).get(other)
+  }
+
+  claim result == (@by_number.get(keystroke.number) == keystroke)
+
   if @by_number.get(keystroke.number) is some(kept) { return kept == keystroke }
   @by_number[keystroke.number] = keystroke
   true
 }
 
 // Gaps are only decided here, once the whole call is in, so a packet is never too late to fill one.
-pub fn Inbox.events(self) -> List<Event> { with_gaps(@in_typed_order()) }
+pub fn Inbox.events(self) -> List<Event> {
+  claim is_whole_account(result)
+
+  // Every keystroke that arrived is there, and no other.
+  claim every _, keystroke in @by_number { result.has(:keystroke(keystroke)) }
+  claim every event in result {
+    if event is :keystroke(keystroke) { @by_number.get(keystroke.number) == keystroke }
+  }
+
+  with_gaps(@in_typed_order())
+}
 
 fn Inbox.in_typed_order(self) -> List<Keystroke> {
+  claim is_ascending(result)
+  claim every _, keystroke in @by_number { result.has(keystroke) }
+  claim every keystroke in result { @by_number.get(keystroke.number) == keystroke }
+
   @by_number.values().sorted_by(keystroke => keystroke.number)
 }
 
 fn with_gaps(keystrokes: [Keystroke]) -> List<Event> {
+  proved require is_ascending(keystrokes)
+  claim is_whole_account(result)
+  claim every keystroke in keystrokes { result.has(:keystroke(keystroke)) }
+  claim every event in result {
+    if event is :keystroke(keystroke) { keystrokes.has(keystroke) }
+  }
+
   var events = List<Event>(), next = 0, last_at: Millis = 0, has_hung_up = false
-  for keystroke in keystrokes {
+  for index, keystroke in keystrokes {
+    invariant is_unbroken(events)
+    invariant if index == 0 {
+      next == 0 and events.size == 0 and not has_hung_up
+    } else {
+      next == keystrokes[index - 1].number + 1
+        and events.last() == :keystroke(keystrokes[index - 1])
+        and has_hung_up == (keystrokes[index - 1].key is :hang_up)
+    }
+
+    invariant every done in keystrokes[..index] { events.has(:keystroke(done)) }
+    invariant every event in events {
+      if event is :keystroke(done) { keystrokes.has(done) }
+    }
+
     if keystroke.number > next {
       events.push(:gap(Gap { first: next, end: keystroke.number }, keystroke.at))
     }
@@ -35,4 +82,77 @@ fn with_gaps(keystrokes: [Keystroke]) -> List<Event> {
 
   if not has_hung_up { events.push(:gap(Gap { first: next, end: none }, last_at)) }
   events
+}
+
+spec fn is_ascending(keystrokes: [Keystroke]) -> Bool {
+  every i in 1..keystrokes.size { keystrokes[i - 1].number < keystrokes[i].number }
+}
+
+// An event stands for the keystrokes from `first_of` up to `end_of`, where none means no end.
+spec fn first_of(event: Event) -> Int {
+  match event {
+    :keystroke(keystroke) => keystroke.number
+    :gap(gap, _) => gap.first
+  }
+}
+
+spec fn end_of(event: Event) -> Int? {
+  match event {
+    :keystroke(keystroke) => keystroke.number + 1
+    :gap(gap, _) => gap.end
+  }
+}
+
+// The events start at number 0, none is empty, and each begins just where the one before it ends.
+spec fn is_unbroken(events: [Event]) -> Bool {
+  (events.size == 0 or first_of(events[0]) == 0)
+    and (every event in events {
+      if end_of(event) is some(end) { first_of(event) < end }
+    })
+    and every i in 1..events.size { end_of(events[i - 1]) == first_of(events[i]) }
+}
+
+spec fn is_hang_up(event: Event) -> Bool { event is :keystroke(it) and it.key is :hang_up }
+
+// The events run to the speaker's hang-up, or else end with a gap that has no end.
+pub spec fn is_whole_account(events: [Event]) -> Bool {
+  last = events.last() else return false
+  follows_hang_up = events.size > 1 and is_hang_up(events[events.size - 2])
+  is_unbroken(events) and (is_hang_up(last) or (end_of(last) is none and not follows_hang_up))
+}
+
+pub spec fn covers(event: Event, number: Int) -> Bool {
+  first_of(event) <= number and if end_of(event) is some(end) { number < end }
+}
+
+// So no keystroke is applied twice, and none is both applied and marked as lost.
+pub proof fn nothing_counts_twice(events: [Event], i: Size, j: Size, number: Int) {
+  require is_whole_account(events), i < j < events.size
+  claim not (covers(events[i], number) and covers(events[j], number))
+
+  later_events_begin_later(events, i, j)
+}
+
+proof fn later_events_begin_later(events: [Event], i: Size, j: Size) {
+  require is_unbroken(events), i < j < events.size
+  claim end_of(events[i]) is some(end) and end <= first_of(events[j])
+
+  if i + 1 < j { later_events_begin_later(events, i, j - 1) }
+}
+
+// So a keystroke that never arrived is in a gap, unless the speaker had hung up before it.
+pub proof fn nothing_is_skipped(events: [Event], number: Size) {
+  require is_whole_account(events)
+  claim events.any(event => covers(event, number))
+    or (events.last() is some(last) and is_hang_up(last) and first_of(last) < number)
+
+  covered_so_far(events, events.size - 1, number)
+}
+
+proof fn covered_so_far(events: [Event], i: Size, number: Size) {
+  require is_unbroken(events), i < events.size
+  claim events.any(event => covers(event, number))
+    or (end_of(events[i]) is some(end) and end <= number)
+
+  if i > 0 { covered_so_far(events, i - 1, number) }
 }
