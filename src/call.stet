@@ -50,6 +50,7 @@ pub fn Call.receive(edit self, packet: Packet) -> Receipt {
 
 pub fn Call.speeches(self) -> List<Speech> {
   claim result.map(speech => speech.speaker) == @inboxes.keys()
+  claim turns.has_each_speaker_once(result)
 
   // A speaker's text comes from their own keystrokes alone.
   claim every speech in result {

@@ -6,6 +6,8 @@ import ./turns { Speech, Turn }
 const mark = "[text lost]"
 
 pub fn write(speeches: [Speech]) -> Text {
+  proved require turns.has_each_speaker_once(speeches)
+
   var blocks = turns.arrange(speeches).map(turn => write_turn(turn))
   losses = speeches.filter_map(speech => describe_loss(speech))
   if not losses.is_empty() {

@@ -49,7 +49,7 @@ test "marks are explained at the end" {
 }
 
 test "a turn that follows a mark repeats it" {
-  turn = Turn { speaker: "Ann", at: 0, follows_mark: true, symbols: [:character("a")] }
+  turn = Turn { speaker: "Ann", at: 0, position: 0, follows_mark: true, symbols: [:character("a")] }
   expect write_turn(turn) == "Ann (0:00)\n  [text lost]a\n"
 }
 

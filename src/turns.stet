@@ -14,16 +14,77 @@ const pause_inside_word_ms = 10_000
 // All that one speaker left standing.
 pub data Speech { speaker: Name, pieces: List<Piece> }
 
-// `follows_mark` says that the speaker's previous turn ended with a mark and a pause. The lost text
-// could then belong to either turn.
-pub data Turn { speaker: Name, at: Millis, follows_mark: Bool, symbols: List<Symbol> }
+pub data Turn {
+  speaker: Name,
+  at: Millis,
+  position: Size,  // Where it begins in the speaker's text.
+
+  // The speaker's previous turn ended with a mark and a pause, so the lost text may belong to
+  // either.
+  follows_mark: Bool,
+  symbols: List<Symbol>,
+}
 
 pub fn arrange(speeches: [Speech]) -> List<Turn> {
-  var all_passages = speeches.flat_map(speech => passages(speech))
-  all_passages.sort_by(passage => passage.at)
+  proved require has_each_speaker_once(speeches)
+
+  // The turns under a speaker's name hold exactly that speaker's text, in its order.
+  claim every speech in speeches { said_by(result, speech.speaker) == readable(speech.pieces) }
+
+  join(in_time_order(all_passages(speeches)))
+}
+
+fn all_passages(speeches: [Speech]) -> List<Turn> {
+  proved require has_each_speaker_once(speeches)
+  claim is_in_own_order(result)
+  claim every speech in speeches { said_by(result, speech.speaker) == readable(speech.pieces) }
+
+  var all = List<Turn>()
+  for index, speech in speeches {
+    invariant is_in_own_order(all)
+    invariant every passage in all {
+      speeches[..index].any(done => done.speaker == passage.speaker)
+    }
+
+    invariant every done in speeches[..index] {
+      said_by(all, done.speaker) == readable(done.pieces)
+    }
+
+    own = passages(speech)
+    prove every passage in all { passage.speaker != speech.speaker }
+    prove turns_by(all + own, speech.speaker) == own
+    prove every done in speeches[..index] {
+      turns_by(all + own, done.speaker) == turns_by(all, done.speaker)
+    }
+
+    all.append(own)
+  }
+
+  all
+}
+
+fn in_time_order(take all: List<Turn>) -> List<Turn> {
+  proved require is_in_own_order(all)
+  claim every speaker: Name { turns_by(result, speaker) == turns_by(old all, speaker) }
+
+  all.sort_by(passage => passage.at)
+  proof sorting_keeps_own_order(all, old all)
+  prove every speaker: Name { turns_by(all, speaker) == turns_by(old all, speaker) } by {
+    own_order_is_unique(all, old all, speaker)
+  }
+
+  all
+}
+
+fn join(ordered: [Turn]) -> List<Turn> {
+  claim every speaker: Name { said_by(result, speaker) == said_by(ordered, speaker) }
 
   var turns = List<Turn>()
-  for passage in take all_passages {
+  for index, passage in ordered {
+    invariant every speaker: Name {
+      said_by(turns, speaker) == said_by(ordered[..index], speaker)
+    }
+
     if edit turns.last() is some(turn) and turn.speaker == passage.speaker {
       turn.symbols.extend(passage.symbols)
     } else {
@@ -35,8 +96,23 @@ pub fn arrange(speeches: [Speech]) -> List<Turn> {
 }
 
 fn passages(speech: Speech) -> List<Turn> {
-  var result = List<Turn>(), may_cut = true, at: Millis = 0
+  claim every passage in result { passage.speaker == speech.speaker }
+  claim is_in_own_order(result)
+  claim result.flat_map(passage => passage.symbols) == readable(speech.pieces)
+
+  var cut = List<Turn>(), may_cut = true, at: Millis = 0
   for index, piece in speech.pieces {
+    invariant every passage in cut {
+      passage.speaker == speech.speaker and passage.at <= at and passage.position < index
+    }
+
+    invariant is_in_own_order(cut)
+    invariant cut.flat_map(passage => passage.symbols) == readable(speech.pieces[..index])
+    invariant (cut.size == 0) == (readable(speech.pieces[..index]).size == 0)
+    invariant if cut.size == 0 {
+      may_cut and (index == 0 or is_blank(speech.pieces[index - 1].symbol))
+    }
+
     previous = speech.pieces.get(index - 1)?.symbol
     follows_mark = previous is some(:mark(_))
     if previous is some(symbol) and is_break(symbol, piece) { may_cut = true }
@@ -44,14 +120,14 @@ fn passages(speech: Speech) -> List<Turn> {
     // Stray spaces and Enters wait for something to read, or they'd make a turn that looks empty.
     if may_cut and (follows_mark or not is_blank(piece.symbol)) {
       at = max(at, piece.at)  // Even if a sender's clock went back, its words stay in order.
-      result.push(Turn { speaker: speech.speaker, at, follows_mark, symbols: [] })
+      cut.push(Turn { speaker: speech.speaker, at, position: index, follows_mark, symbols: [] })
       may_cut = false
     }
 
-    if edit result.last() is some(passage) { passage.symbols.push(piece.symbol) }
+    if edit cut.last() is some(passage) { passage.symbols.push(piece.symbol) }
   }
 
-  result
+  cut
 }
 
 fn is_break(previous: Symbol, next: Piece) -> Bool {
@@ -71,4 +147,71 @@ fn is_blank(symbol: Symbol) -> Bool {
     :line_break => true
     :mark(_) => false
   }
+}
+
+spec fn turns_by(turns: [Turn], speaker: Name) -> [Turn] {
+  turns.filter(turn => turn.speaker == speaker)
+}
+
+spec fn said_by(turns: [Turn], speaker: Name) -> [Symbol] {
+  turns_by(turns, speaker).flat_map(turn => turn.symbols)
+}
+
+pub spec fn has_each_speaker_once(speeches: [Speech]) -> Bool {
+  every j in 0..speeches.size {
+    every i in 0..j { speeches[i].speaker != speeches[j].speaker }
+  }
+}
+
+spec fn precedes(a: Turn, b: Turn) -> Bool { a.at <= b.at and a.position < b.position }
+
+spec fn is_in_own_order(turns: [Turn]) -> Bool {
+  every j in 0..turns.size {
+    every i in 0..j {
+      turns[i].speaker != turns[j].speaker or precedes(turns[i], turns[j])
+    }
+  }
+}
+
+proof fn sorting_keeps_own_order(sorted: [Turn], original: [Turn]) {
+  require is_in_own_order(original)
+  require sorted.sorted((a, b) => a.at < b.at), keeps_ties(sorted, original, (a, b) => a.at < b.at)
+  claim is_in_own_order(sorted)
+
+  prove every j in 0..sorted.size {
+    every i in 0..j {
+      sorted[i].speaker != sorted[j].speaker or precedes(sorted[i], sorted[j])
+    }
+  } by {
+    tied_items_kept_order(sorted, original, i, j, (a, b) => a.at < b.at)
+    prove original.has(sorted[i]) and original.has(sorted[j])
+  }
+}
+
+proof fn own_order_is_unique(one: [Turn], other: [Turn], speaker: Name) {
+  require is_in_own_order(one), is_in_own_order(other), is_permutation(one, other)
+  claim turns_by(one, speaker) == turns_by(other, speaker)
+
+  own_turns_ascend(one, speaker)
+  own_turns_ascend(other, speaker)
+  permutation_filter(one, other, turn => turn.speaker == speaker)
+  same_members_sorted(
+    turns_by(one, speaker),
+    turns_by(other, speaker),
+    (a, b) => a.position < b.position,
+  )
+}
+
+proof fn own_turns_ascend(turns: [Turn], speaker: Name) {
+  require is_in_own_order(turns)
+  claim turns_by(turns, speaker).strictly_sorted((a, b) => a.position < b.position)
+
+  if turns.size > 0 { own_turns_ascend(turns[..turns.size - 1], speaker) }
+}
+
+// A speaker's text, without any spaces and Enters at its very start.
+spec fn readable(pieces: [Piece]) -> [Symbol] {
+  last = pieces.last() else return []
+  earlier = readable(pieces[..pieces.size - 1])
+  if earlier.size == 0 and is_blank(last.symbol) { [] } else { earlier + [last.symbol] }
 }
