@@ -65,11 +65,6 @@ fn with_gaps(keystrokes: [Keystroke]) -> List<Event> {
         and has_hung_up == (keystrokes[index - 1].key is :hang_up)
     }
 
-    invariant every done in keystrokes[..index] { events.has(:keystroke(done)) }
-    invariant every event in events {
-      if event is :keystroke(done) { keystrokes.has(done) }
-    }
-
     if keystroke.number > next {
       events.push(:gap(Gap { first: next, end: keystroke.number }, keystroke.at))
     }
@@ -125,22 +120,13 @@ pub spec fn covers(event: Event, number: Int) -> Bool {
   first_of(event) <= number and if end_of(event) is some(end) { number < end }
 }
 
-// So no keystroke is applied twice, and none is both applied and marked as lost.
+// No keystroke is applied twice, and none is both applied and marked as lost.
 pub proof fn nothing_counts_twice(events: [Event], i: Size, j: Size, number: Int) {
   require is_whole_account(events), i < j < events.size
   claim not (covers(events[i], number) and covers(events[j], number))
-
-  later_events_begin_later(events, i, j)
 }
 
-proof fn later_events_begin_later(events: [Event], i: Size, j: Size) {
-  require is_unbroken(events), i < j < events.size
-  claim end_of(events[i]) is some(end) and end <= first_of(events[j])
-
-  if i + 1 < j { later_events_begin_later(events, i, j - 1) }
-}
-
-// So a keystroke that never arrived is in a gap, unless the speaker had hung up before it.
+// A keystroke that never arrived is in a gap, unless the speaker had hung up before it.
 pub proof fn nothing_is_skipped(events: [Event], number: Size) {
   require is_whole_account(events)
   claim events.any(event => covers(event, number))

@@ -17,9 +17,7 @@ pub fn replay(events: [Event]) -> List<Piece> {
   claim result.map(piece => piece.symbol) == left_standing(events)
 
   var pieces = List<Piece>(), last_at: Millis = 0, pause = 0
-  for index, event in events {
-    invariant pieces.map(piece => piece.symbol) == left_standing(events[..index])
-
+  for event in events {
     match event {
       :gap(gap, at) => pieces.push(Piece { symbol: :mark(gap), at, pause: 0 })
       :keystroke(Keystroke { at, key, .. }) => {

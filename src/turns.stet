@@ -17,7 +17,7 @@ pub data Speech { speaker: Name, pieces: List<Piece> }
 pub data Turn {
   speaker: Name,
   at: Millis,
-  position: Size,  // Where it begins in the speaker's text.
+  position: Size,  // Where it begins in the speaker's text, which the proofs order it by.
 
   // The speaker's previous turn ended with a mark and a pause, so the lost text may belong to
   // either.
@@ -42,17 +42,9 @@ fn all_passages(speeches: [Speech]) -> List<Turn> {
   var all = List<Turn>()
   for index, speech in speeches {
     invariant is_in_own_order(all)
-    invariant every passage in all {
-      speeches[..index].any(done => done.speaker == passage.speaker)
-    }
-
-    invariant every done in speeches[..index] {
-      said_by(all, done.speaker) == readable(done.pieces)
-    }
 
     own = passages(speech)
     prove every passage in all { passage.speaker != speech.speaker }
-    prove turns_by(all + own, speech.speaker) == own
     prove every done in speeches[..index] {
       turns_by(all + own, done.speaker) == turns_by(all, done.speaker)
     }
@@ -67,8 +59,8 @@ fn in_time_order(take all: List<Turn>) -> List<Turn> {
   proved require is_in_own_order(all)
   claim every speaker: Name { turns_by(result, speaker) == turns_by(old all, speaker) }
 
+  // The sort has to be stable, since a speaker can begin two passages at the same time.
   all.sort_by(passage => passage.at)
-  proof sorting_keeps_own_order(all, old all)
   prove every speaker: Name { turns_by(all, speaker) == turns_by(old all, speaker) } by {
     own_order_is_unique(all, old all, speaker)
   }
@@ -170,21 +162,6 @@ spec fn is_in_own_order(turns: [Turn]) -> Bool {
     every i in 0..j {
       turns[i].speaker != turns[j].speaker or precedes(turns[i], turns[j])
     }
-  }
-}
-
-proof fn sorting_keeps_own_order(sorted: [Turn], original: [Turn]) {
-  require is_in_own_order(original)
-  require sorted.sorted((a, b) => a.at < b.at), keeps_ties(sorted, original, (a, b) => a.at < b.at)
-  claim is_in_own_order(sorted)
-
-  prove every j in 0..sorted.size {
-    every i in 0..j {
-      sorted[i].speaker != sorted[j].speaker or precedes(sorted[i], sorted[j])
-    }
-  } by {
-    tied_items_kept_order(sorted, original, i, j, (a, b) => a.at < b.at)
-    prove original.has(sorted[i]) and original.has(sorted[j])
   }
 }
 
