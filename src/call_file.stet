@@ -7,12 +7,13 @@ import ./packets { Copies, Packet }
 // The header lists the speakers, so that one whose every packet is lost still gets a mark.
 data Header is Json { speakers: List<Name> }
 
-pub type Damage = unreadable(json.Error) | unknown_speaker | contradiction
+pub type Damage = unreadable(json.Error) | misnumbered | unknown_speaker | contradiction
 
 pub Damage is Shown {
   fn text(self) -> LogLine {
     match self {
       :unreadable(error) => "a damaged packet was treated as lost: {error}"
+      :misnumbered => "a damaged packet was treated as lost: its numbers don't count up"
       :unknown_speaker => "a packet was left out, since its speaker isn't in the header"
       :contradiction => "a keystroke differs from its earlier copy, which was kept"
     }
@@ -33,6 +34,7 @@ pub fn read_header(line: [u8]) -> Call? {
 pub fn read_packet(edit receiver: Call, line: [u8]) -> Damage? {
   if line.trim().is_empty() { return none }
   packet = json.decode<Packet>(line) catch e { return :unreadable(e) }
+  if not packet.is_numbered_in_order() { return :misnumbered }
   match receiver.receive(packet) {
     :accepted => none
     :unknown_speaker => :unknown_speaker

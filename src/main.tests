@@ -248,3 +248,15 @@ test "a call with any one byte damaged is refused or read, and never crashes" (
     expect decoded.stdout.chars.all(c => c == '\n' or not c.is_unsafe_to_print())
   })
 }
+
+test "a copy whose number is damaged isn't applied as another keystroke" with scenarios {
+  with_tool(() => {
+    var lines = spelled_call()
+    lines[4] = lines[4].replace(`"number":2,`, `"number":92,`)
+    expect decode_lines(lines) == CommandResult {
+      exit_code: 1,
+      stdout: whole,
+      stderr: "livetext: line 5: a damaged packet was treated as lost: its numbers don't count up\n",
+    }
+  })
+}

@@ -12,6 +12,16 @@ pub data Packet { speaker: Name, sent: Int, copies: List<Keystroke>, new: List<K
 
 pub Packet is Json
 
+// A copy with a wrong number would pass for another keystroke, and so be applied twice.
+pub fn Packet.is_numbered_in_order(self) -> Bool {
+  carried = @copies + @new
+  for index in 1..carried.size {
+    if carried[index].number != carried[index - 1].number + 1 { return false }
+  }
+
+  true
+}
+
 // Returns everyone's packets, in the order that they're sent.
 pub fn send_all(typing: Map<Name, List<Keystroke>>, copies: Copies) -> List<Packet> {
   var packets = List<Packet>()
