@@ -16,3 +16,22 @@
 4. No backspace removes a mark, or the words before it.
 5. One speaker's erasures never touch another's words.
 6. The transcript has all that each speaker left standing, in their order and under their name.
+
+## Other rules
+- A backspace erases one character as a person sees it, such as a whole emoji. It can go back past
+  Enter into the speaker's earlier turns, and erased text is gone even if someone had answered it.
+- Another speaker's turn can come in after Enter, after a pause of 3 seconds between words, or after
+  one of 10 seconds inside a word. Turns are ordered by when they began, and a tie goes to the speaker
+  who is listed first.
+- A correction stays in the turn that it corrects.
+- If text was lost between an unfinished turn and the speaker's next one, it could belong to either,
+  so both show the mark. After Enter, only the next turn does.
+- A speaker of whom nothing arrived has one mark, at 0:00.
+- A speaker can type "[text lost]" too. Only real loss is listed at the end of the transcript.
+- The transcript leaves out blank lines, and spaces at either end of a line. It doesn't wrap lines.
+- Names are compared exactly, so "Ann" and "ann" are two speakers.
+- Control characters, including tabs and marks that change the text's direction, can't be typed.
+- A packet counts as lost if it can't be read, its numbers don't count up, or its speaker isn't in the
+  header. If two copies of a keystroke differ, the first in the file stands. All of these are reported.
+  There's no checksum, so other damage goes unnoticed.
+- A call with no readable header is refused.
