@@ -5,7 +5,9 @@ import ./keys { Keystroke, Name }
 import ./packets { Copies, Packet }
 
 // The header lists the speakers, so that one whose every packet is lost still gets a mark.
-data Header is Json { speakers: List<Name> }
+data Header { speakers: List<Name> }
+
+Header is Json { is_saved = true }
 
 pub type Damage = unreadable(json.Error) | misnumbered | unknown_speaker | contradiction
 

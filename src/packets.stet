@@ -10,7 +10,7 @@ pub type Copies = Int where 0 <= it <= 9
 
 pub data Packet { speaker: Name, sent: Int, copies: List<Keystroke>, new: List<Keystroke> }
 
-pub Packet is Json
+pub Packet is Json { is_saved = true }
 
 // A copy with a wrong number would pass for another keystroke, and so be applied twice.
 pub fn Packet.is_numbered_in_order(self) -> Bool {
