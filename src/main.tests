@@ -260,3 +260,39 @@ test "a copy whose number is damaged isn't applied as another keystroke" with sc
     }
   })
 }
+
+fn transcript_of(lines: [Str]) -> Text {
+  decoded = decode_lines([run_command("encode", input: lines.join("\n")).stdout])
+  expect decoded == CommandResult { stdout: decoded.stdout }
+  decoded.stdout
+}
+
+const five_turns_typed: List<Text> = [
+  "0-2 Ann: Hello",
+  "3-5 Edith: Hi dear",
+  "6-9 Ann: How are you",
+  "10-12 Edith: Fine",
+  "13-15 Ann: Good",
+]
+
+const five_turns = """
+  Ann (0:00)
+    Hello
+
+  Edith (0:03)
+    Hi dear
+
+  Ann (0:06)
+    How are you
+
+  Edith (0:10)
+    Fine
+
+  Ann (0:13)
+    Good
+
+  """
+
+test "replies are turns of their own, though nobody presses Enter" with scenarios {
+  with_tool(() => { expect transcript_of(five_turns_typed) == five_turns })
+}
