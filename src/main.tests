@@ -129,18 +129,22 @@ const delays_ms = [0, 150, 300, 4000, 12_000]
 // Each step has a letter of its own, so that one that's doubled or moved can't pass for another.
 fn letter_for(index: Int) -> Char { Char.of(u32(0x4e00 + index)) else panic("it's a Han letter") }
 
+fn typing_line(at: Int, person: Person, press: Press, letter: Char) -> Text {
+  key = match press {
+    :letter => "{letter}"
+    :space => " "
+    :enter => `\n`
+    :backspace => `\b`
+  }
+
+  "{at / 1000}.{(at % 1000).zero_pad(3)} {person.name}: {key}\n"
+}
+
 fn typing_for(steps: [Step]) -> Text {
   var text = "", at = 0
   for index, step in steps {
     at += delays_ms[step.delay]
-    key = match step.press {
-      :letter => "{letter_for(index)}"
-      :space => " "
-      :enter => `\n`
-      :backspace => `\b`
-    }
-
-    text.add("{at / 1000}.{(at % 1000).zero_pad(3)} {step.person.name}: {key}\n")
+    text.add(typing_line(at, step.person, step.press, letter_for(index)))
   }
 
   text
@@ -261,7 +265,7 @@ test "a copy whose number is damaged isn't applied as another keystroke" with sc
   })
 }
 
-fn transcript_of(lines: [Str]) -> Text {
+fn transcript_of(lines: [Text]) -> Text {
   decoded = decode_lines([run_command("encode", input: lines.join("\n")).stdout])
   expect decoded == CommandResult { stdout: decoded.stdout }
   decoded.stdout
@@ -295,4 +299,38 @@ const five_turns = """
 
 test "replies are turns of their own, though nobody presses Enter" with scenarios {
   with_tool(() => { expect transcript_of(five_turns_typed) == five_turns })
+}
+
+type Addition = Press where it != :backspace
+
+// Each key is followed by its delay, and the last by another second.
+type ReplyKeys = List<(Addition, Delay)> where 2 <= it.size <= 6
+data Reply { person: Person, presses: ReplyKeys }
+
+// Each letter of a transcript, in the order that it's printed, with the name that it's under.
+fn letters_in_order(printed: Str) -> List<(Text, Char)> {
+  var letters = List<(Text, Char)>()
+  for block in printed.split_text("\n\n") {
+    (heading, some(lines)) = block.cut('\n') else continue
+    for letter in without_layout(lines) { letters.push((heading.cut(' ').0, letter)) }
+  }
+
+  letters
+}
+
+test "people who take turns are printed in the order that they spoke" (replies: List<Reply>)
+    with scenarios {
+  var lines = List<Text>(), spoken = List<(Text, Char)>(), at = 0
+  for reply in replies {
+    for (press, delay) in reply.presses {
+      letter = letter_for(lines.size)
+      lines.push(typing_line(at, reply.person, press, letter))
+      if press == :letter { spoken.push((reply.person.name, letter)) }
+      at += delays_ms[delay]
+    }
+
+    at += 1000
+  }
+
+  with_tool(() => { expect letters_in_order(transcript_of(lines)) == spoken })
 }
