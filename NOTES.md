@@ -15,15 +15,20 @@
 3. Where typing is truly lost I see a mark, and where nothing is lost I see none.
 4. No backspace removes a mark, or the words before it.
 5. One speaker's erasures never touch another's words.
-6. The transcript has all that each speaker left standing, in their order and under their name.
+6. The transcript has all that each speaker left standing, once, in their order and under their name,
+   wherever turns are cut.
+7. When we take turns of two keys or more, a second or more apart, and nothing is erased or lost, each
+   reply is printed after what it answers and before what follows.
 
 ## Other rules
 - A backspace erases one character as a person sees it, such as a whole emoji. It can go back past
   Enter into the speaker's earlier turns, and erased text is gone even if someone had answered it.
-- Another speaker's turn can come in after Enter, after a pause of 3 seconds between words, or after
-  one of 10 seconds inside a word. Turns are ordered by when they began, and a tie goes to the speaker
-  who is listed first.
-- A correction stays in the turn that it corrects.
+- Turns are ordered by when they began, and a tie goes to the speaker who is listed first.
+- Only keys inside a pause decide whether it's answered, so one just before or after it doesn't matter.
+  A pause runs across lost keys, from one that arrived to the next.
+- A correction stays in the turn that it corrects, even after an answered pause. So does what's typed
+  straight after it, up to the next place where a turn can come in. A pause between erasing and typing
+  again can be such a place.
 - If text was lost between an unfinished turn and the speaker's next one, it could belong to either,
   so both show the mark. After Enter, only the next turn does.
 - A speaker of whom nothing arrived has one mark, at 0:00.

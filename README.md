@@ -48,6 +48,21 @@ with it, so the words just before it may be wrong. What's missing:
 | 2 | The command line or the input is wrong, and nothing is printed. |
 | 3 | The output couldn't be written. |
 
+## Turns
+
+Another speaker's turn can come in after Enter, after a pause of 3 seconds between words or of 10
+seconds inside a word, and at any pause that was answered, even inside a word.
+
+A speaker's pause runs from one of their keys to their next. It's **answered** if other speakers,
+together, pressed two or more keys in it, and none less than a second from either end.
+
+- Exactly one second is enough. A key at the very moment that the pause begins or ends is in it.
+- Enter and Backspace count as keys, and a hang-up doesn't. Only keys that arrived count, each once.
+- A correction stays in the turn that it corrects.
+
+Timing can't always tell a finished turn from a hunt for a key. A quicker or one-key reply can still
+leave turns joined, and a reply during a hunt for a key can split a word.
+
 ## Timed typing
 
 ```text

@@ -1,7 +1,9 @@
-// The receiving end of a call. Each speaker has their own inbox, and is rebuilt from that alone.
+// The receiving end of a call. Each speaker has their own inbox, and their text comes from that
+// alone.
 import ./inbox { Inbox }
 import ./keys { Keystroke, Name }
 import ./packets { Packet }
+import ./pauses { Timeline }
 import ./screen
 import ./turns { Speech }
 
@@ -58,7 +60,13 @@ pub fn Call.speeches(self) -> List<Speech> {
       == screen.left_standing(@inboxes[speech.speaker].events())
   }
 
-  @inboxes.map((speaker, inbox) => Speech { speaker, pieces: screen.replay(inbox.events()) })
+  everyone = Timeline(@inboxes.map((_, inbox) => inbox.key_times()).join([]))
+  @inboxes.map((speaker, inbox) => {
+    own = Timeline(inbox.key_times())
+    pieces =
+      screen.replay(inbox.events(), (start, end) => pauses.is_answered(start, end, own, everyone))
+    Speech { speaker, pieces }
+  })
 }
 
 spec fn has_taken_in(after: Inbox, before: Inbox, carried: [Keystroke]) -> Bool {

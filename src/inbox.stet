@@ -38,6 +38,16 @@ pub fn Inbox.events(self) -> List<Event> {
   with_gaps(@in_typed_order())
 }
 
+// When each key that arrived was pressed, in no particular order.
+pub fn Inbox.key_times(self) -> List<Millis> {
+  var times = List<Millis>()
+  for _, keystroke in @by_number {
+    if keystroke.key.is_pressed() { times.push(keystroke.at) }
+  }
+
+  times
+}
+
 fn Inbox.in_typed_order(self) -> List<Keystroke> {
   claim is_ascending(result)
   claim every _, keystroke in @by_number { result.has(keystroke) }

@@ -14,6 +14,9 @@ pub type Character = Text where is_character(it)
 // typing was lost.
 pub type Key = character(Character) | enter | backspace | hang_up
 
+// A hang-up is sent like a key, but it's no part of an answer, and doesn't begin or end a pause.
+pub fn Key.is_pressed(self) -> Bool { self is not :hang_up }
+
 // Each speaker numbers their own keystrokes from 0, and a copy has the number of its original.
 pub data Keystroke { number: Size, at: Millis, key: Key }
 

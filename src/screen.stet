@@ -10,24 +10,37 @@ pub type Event = keystroke(Keystroke) | gap(Gap, at: Millis)
 
 pub type Symbol = character(Character) | line_break | mark(Gap)
 
-// `pause` is how long the speaker had been idle before they typed at this place in the text.
-pub data Piece { symbol: Symbol, at: Millis, pause: Int }
+// How long a speaker was idle, and whether others answered in the meantime.
+pub data Pause { ms: Int = 0, is_answered: Bool = false }
 
-pub fn replay(events: [Event]) -> List<Piece> {
+// `pause` is what came before the speaker typed at this place in the text.
+pub data Piece { symbol: Symbol, at: Millis, pause: Pause }
+
+// `is_answered` is asked about each pause, with the times of the keys at its start and its end.
+pub fn replay(events: [Event], is_answered: fn(Millis, Millis) -> Bool) -> List<Piece> {
   claim result.map(piece => piece.symbol) == left_standing(events)
 
-  var pieces = List<Piece>(), last_at: Millis = 0, pause = 0
+  var pieces = List<Piece>(), last_at: Millis = 0, last_key_at: Millis? = none, pause = Pause {}
   for event in events {
     match event {
-      :gap(gap, at) => pieces.push(Piece { symbol: :mark(gap), at, pause: 0 })
+      :gap(gap, at) => pieces.push(Piece { symbol: :mark(gap), at, pause: Pause {} })
       :keystroke(Keystroke { at, key, .. }) => {
-        pause = max(pause, at - last_at)
+        pause.ms = max(pause.ms, at - last_at)
         last_at = at
+        if key.is_pressed() {
+          if last_key_at is some(start) and is_answered(start, at) { pause.is_answered = true }
+          last_key_at = at
+        }
+
         match key {
           :character(character) => {
-            pieces.push(Piece { symbol: :character(character), at, pause: replace(edit pause, 0) })
+            pieces.push(Piece { symbol: :character(character), at, pause })
+            pause = Pause {}
           }
-          :enter => pieces.push(Piece { symbol: :line_break, at, pause: replace(edit pause, 0) })
+          :enter => {
+            pieces.push(Piece { symbol: :line_break, at, pause })
+            pause = Pause {}
+          }
           // A correction takes over the pause of what it replaces, and so stays in the same turn.
           :backspace => if erase_last(edit pieces) is some(erased) { pause = erased.pause }
           :hang_up => {}

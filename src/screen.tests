@@ -16,7 +16,7 @@ fn events_of(script: Str) -> List<Event> {
 
 fn shown(script: Str) -> Text {
   var text = ""
-  for piece in replay(events_of(script)) {
+  for piece in replay(events_of(script), (_, _) => false) {
     match piece.symbol {
       :character(character) => text.add(character)
       :line_break => text.add("/")
@@ -45,14 +45,17 @@ test "a backspace stops at a mark" {
 }
 
 test "a correction takes over the pause of what it replaces" {
-  pieces = replay([
-    :keystroke(Keystroke { number: 0, at: 9000, key: :character("a") }),
-    :keystroke(Keystroke { number: 1, at: 9100, key: :backspace }),
-    :keystroke(Keystroke { number: 2, at: 9200, key: :character("b") }),
-    :keystroke(Keystroke { number: 3, at: 9300, key: :character("x") }),
-    :keystroke(Keystroke { number: 4, at: 60_000, key: :backspace }),
-    :keystroke(Keystroke { number: 5, at: 60_200, key: :character("c") }),
-  ])
+  pieces = replay(
+    [
+      :keystroke(Keystroke { number: 0, at: 9000, key: :character("a") }),
+      :keystroke(Keystroke { number: 1, at: 9100, key: :backspace }),
+      :keystroke(Keystroke { number: 2, at: 9200, key: :character("b") }),
+      :keystroke(Keystroke { number: 3, at: 9300, key: :character("x") }),
+      :keystroke(Keystroke { number: 4, at: 60_000, key: :backspace }),
+      :keystroke(Keystroke { number: 5, at: 60_200, key: :character("c") }),
+    ],
+    (_, _) => false,
+  )
 
-  expect pieces.map(piece => piece.pause) == [9000, 200]
+  expect pieces.map(piece => piece.pause.ms) == [9000, 200]
 }

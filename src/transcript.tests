@@ -1,13 +1,13 @@
-import ./screen { Gap, Piece }
+import ./screen { Gap, Pause, Piece }
 
 fn typed(at: Millis, text: Str) -> List<Piece> {
   text.char_list().map(c => {
-    Piece { symbol: if c == '\n' { :line_break } else { :character("{c}") }, at, pause: 0 }
+    Piece { symbol: if c == '\n' { :line_break } else { :character("{c}") }, at, pause: Pause {} }
   })
 }
 
 fn lost(at: Millis, first: Int, end: Int?) -> List<Piece> {
-  [Piece { symbol: :mark(Gap { first, end }), at, pause: 0 }]
+  [Piece { symbol: :mark(Gap { first, end }), at, pause: Pause {} }]
 }
 
 test "each turn has a heading, and its lines are indented under it" {

@@ -7,7 +7,8 @@ import unicode
 import ./keys { Millis, Name }
 import ./screen { Piece, Symbol }
 
-// Slow typists hunt for keys, so it takes a longer pause to cut a word than to cut between two.
+// Slow typists hunt for keys, so if nobody answers, it takes a longer pause to cut a word than to
+// cut between two.
 const pause_between_words_ms = 3000
 const pause_inside_word_ms = 10_000
 
@@ -123,9 +124,9 @@ fn passages(speech: Speech) -> List<Turn> {
 }
 
 fn is_break(previous: Symbol, next: Piece) -> Bool {
-  if previous is :line_break { return true }
+  if previous is :line_break or next.pause.is_answered { return true }
   is_in_word = not is_blank(next.symbol) and not ends_word(previous)
-  next.pause >= if is_in_word { pause_inside_word_ms } else { pause_between_words_ms }
+  next.pause.ms >= if is_in_word { pause_inside_word_ms } else { pause_between_words_ms }
 }
 
 fn ends_word(symbol: Symbol) -> Bool {

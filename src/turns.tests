@@ -1,4 +1,4 @@
-import ./screen { Gap }
+import ./screen { Gap, Pause }
 
 // A script has a column for each second, in which _ is no key, / is Enter and # is a mark.
 fn speech(speaker: Name, script: Str) -> Speech {
@@ -7,10 +7,10 @@ fn speech(speaker: Name, script: Str) -> Speech {
     at = second * 1000
     match c {
       '_' => {}
-      '#' => pieces.push(Piece { symbol: :mark(Gap { first: 0, end: 1 }), at, pause: 0 })
+      '#' => pieces.push(Piece { symbol: :mark(Gap { first: 0, end: 1 }), at, pause: Pause {} })
       else => {
         symbol: Symbol = if c == '/' { :line_break } else { :character("{c}") }
-        pieces.push(Piece { symbol, at, pause: at - last_at })
+        pieces.push(Piece { symbol, at, pause: Pause { ms: at - last_at } })
         last_at = at
       }
     }
