@@ -301,6 +301,114 @@ test "replies are turns of their own, though nobody presses Enter" with scenario
   with_tool(() => { expect transcript_of(five_turns_typed) == five_turns })
 }
 
+test "the turns are the same when packets are repaired and out of order" with scenarios {
+  with_tool(() => {
+    call = run_command("encode", input: five_turns_typed.join("\n")).stdout
+    lines = call.lines().map(line => "{line}\n")
+    var delivered = List<Text>(), sent = Map<Bool, Int>()
+    for line in lines[1..] {
+      edit count = sent.get_or_insert(line.contains("Ann"), 0)
+      if count % 3 == 0 { delivered.push(line) }
+      count += 1
+    }
+
+    expect decode_lines(lines[..1] + delivered.reversed()) == CommandResult { stdout: five_turns }
+  })
+}
+
+test "a reply less than a second from either end of a pause doesn't cut it" with scenarios {
+  with_tool(() => {
+    expect transcript_of([
+      "0-1 Edith: car",
+      `1.999-2.5 Ann: ok\n`,
+      "5-6 Edith: di",
+      `7-9.001 Ann: yes\n`,
+      "10-11 Edith: gan",
+    ]) == "Edith (0:00)\n  cardigan\n\nAnn (0:01)\n  ok\n  yes\n"
+
+    expect transcript_of(["0-2 Edith: cardi", "3.5-9 Ann: Take your time", "8-9 Edith: gan"])
+      == "Edith (0:00)\n  cardigan\n\nAnn (0:03)\n  Take your time\n"
+  })
+}
+
+test "a key at the very start or end of a pause is in it" with scenarios {
+  with_tool(() => {
+    ann = each("2-4 Ann: yes", "5-7 Ann: yes")
+    expect transcript_of(["0-2 Edith: cardi", ann, "7-8 Edith: gan"])
+      .starts_with("Edith (0:00)\n  cardigan\n")
+  })
+}
+
+test "one key is no answer, even with its copies and a hang-up" with scenarios {
+  with_tool(() => {
+    expect transcript_of(["0-2 Edith: cardi", "4 Ann: ?", "7-8 Edith: gan"])
+      == "Edith (0:00)\n  cardigan\n\nAnn (0:04)\n  ?\n"
+  })
+}
+
+test "an answer can be exactly a second away, use Enter, or come from two people" with scenarios {
+  with_tool(() => {
+    expect transcript_of([
+      "0-1 Ann: When",
+      `2-2.1 Edith: 3\n`,
+      "3.1-4 Ann: Good",
+      "5 Edith: x",
+      "5.5 Ben: y",
+      "6.5-7 Ann: Bye",
+    ]) == """
+      Ann (0:00)
+        When
+
+      Edith (0:02)
+        3
+
+      Ann (0:03)
+        Good
+
+      Edith (0:05)
+        x
+
+      Ben (0:05)
+        y
+
+      Ann (0:06)
+        Bye
+
+      """
+  })
+}
+
+test "a correction after an answered pause stays in the turn that it corrects" with scenarios {
+  with_tool(() => {
+    expect transcript_of([
+      "0-2 Ann: Helli",
+      `3-4 Edith: Hi\n`,
+      `5-5.5 Ann: \bo`,
+      "7-8 Edith: Yes",
+      `9-10 Ann: V\bBye`,
+    ]) == "Ann (0:00)\n  Hello\n\nEdith (0:03)\n  Hi\n  Yes\n\nAnn (0:09)\n  Bye\n"
+  })
+}
+
+test "text that's lost at an answered pause is marked in both turns" with scenarios {
+  with_tool(() => {
+    typed = "0-1 Ann: Hi\n2-3 Edith: Yes\n4-6 Ann: Bye\n"
+    lines = run_command("encode --copies 0", input: typed).stdout.lines()
+    delivered = lines.filter(line => not line.contains(`"B"`)).map(line => "{line}\n")
+    expect decode_lines(delivered).stdout.starts_with("""
+      Ann (0:00)
+        Hi[text lost]
+
+      Edith (0:02)
+        Yes
+
+      Ann (0:05)
+        [text lost]ye
+
+      """)
+  })
+}
+
 type Addition = Press where it != :backspace
 
 // Each key is followed by its delay, and the last by another second.

@@ -14,3 +14,8 @@ grep '^  ' whole | cmp - expected
 # Two of every three of each speaker's packets are lost, which the copies just cover.
 "$PROGRAM" encode typing | awk -F '"' 'NR == 1 || sent[$4]++ % 3 == 0' | "$PROGRAM" decode > repaired
 cmp whole repaired
+
+# A million keystrokes in turns of two, among so many people that each pause spans 100,000 keys.
+awk 'BEGIN { for (i = 0; i < 500000; i++) printf "%d P%d: ok\n", i, i % 50000 }' > typing
+awk 'BEGIN { for (i = 0; i < 500000; i++) printf "P%d\n", i % 50000 }' > expected
+"$PROGRAM" encode typing | "$PROGRAM" decode | awk '/^P/ { print $1 }' | cmp - expected
