@@ -96,16 +96,21 @@ These hold from the packets that were read to the turns that are about to be pri
 - Each run of keystrokes that never arrived has a mark, and so does a missing hang-up. Nothing else
   has one.
 - No later keystroke removes a mark, or any of the text before it.
-- A packet changes nothing of another speaker's, and a speaker's text comes from their keystrokes
-  alone.
-- The turns under a speaker's name hold all of that text, in order, and nothing else, apart from
-  dropping blanks at its very start. Which characters are blank is only tested.
+- A packet changes none of another speaker's keystrokes, and a speaker's text comes from their own
+  keystrokes alone.
+- Wherever turns are cut, those under a speaker's name hold all of that text, in order, and nothing
+  else, apart from dropping blanks at its very start. Which characters are blank is only tested.
+
+Given a pause's two ends and the times of everyone's keys, it counts as answered exactly when the rule
+under "Turns" says so. Finding those pauses and times is only tested.
 
 ## What's only tested
 
 - Reading timed typing, packing it into packets, and writing and reading the saved call.
 - Where turns are cut, how different speakers' turns are ordered, and printing them. That includes
   repeating a mark that falls between two turns.
+- That people who take turns of two keys or more, a second or more apart, are printed in the order
+  that they spoke, if nothing is erased or lost. This is tried on generated calls.
 - The two commands together: against a simple model, with packets that are lost, late and repeated,
   and on a call of a million keystrokes.
 

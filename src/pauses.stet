@@ -10,17 +10,33 @@ pub type Timeline { times: List<Millis> }
   claim @times.is_sorted()
 
 pub fn Timeline.new(take times: List<Millis>) -> Timeline {
+  claim is_permutation(result.times, old times)
+
   times.sort()
   Timeline { times }
 }
 
 // Counts the keys from `first` to `last`, including those at either end.
 fn Timeline.count(self, first: Int, last: Int) -> Int {
-  @times.partition_point(at => at <= last) - @times.partition_point(at => at < first)
+  require first <= last
+  claim result == count_between(@times, first, last)
+
+  from = @times.partition_point(at => at < first)
+  to = @times.partition_point(at => at <= last)
+  proof count_of_run(@times, first, last, from, to)
+  to - from
 }
 
 // `everyone` includes the speaker's `own` keys, so that one timeline serves any number of speakers.
 pub fn is_answered(start: Millis, end: Millis, own: Timeline, everyone: Timeline) -> Bool {
+  claim every others: [Millis] {
+    if is_permutation(everyone.times, own.times + others) {
+      result == is_answer(others, start, end)
+    }
+  } by {
+    others_are_the_rest(everyone.times, own.times, others, start, end)
+  }
+
   first = start + quiet_around_answer_ms
   last = end - quiet_around_answer_ms
   if first > last { return false }
@@ -28,4 +44,46 @@ pub fn is_answered(start: Millis, end: Millis, own: Timeline, everyone: Timeline
   in_middle = everyone.count(first, last) - own.count(first, last)
   in_pause = everyone.count(start, end) - own.count(start, end)
   in_middle >= fewest_keys_in_answer and in_middle == in_pause
+}
+
+// The rule, in README.md's words, given when the other speakers pressed their keys.
+spec fn is_answer(others: [Millis], start: Int, end: Int) -> Bool {
+  others.count(at => start <= at <= end) >= 2 and every at in others {
+    if start <= at <= end { at - start >= 1000 and end - at >= 1000 }
+  }
+}
+
+spec fn count_between(times: [Millis], first: Int, last: Int) -> Int {
+  times.count(at => first <= at <= last)
+}
+
+proof fn count_of_run(times: [Millis], first: Int, last: Int, from: Int, to: Int) {
+  require 0 <= from <= to <= times.size
+  require every i, at in times { (first <= at <= last) == (from <= i < to) }
+  claim count_between(times, first, last) == to - from
+
+  if times.size > 0 {
+    size = times.size - 1
+    count_of_run(times[..size], first, last, min(from, size), min(to, size))
+  }
+}
+
+proof fn others_are_the_rest(
+  everyone: [Millis],
+  own: [Millis],
+  others: [Millis],
+  start: Int,
+  end: Int,
+) {
+  claim if is_permutation(everyone, own + others) {
+    count_between(everyone, start, end) - count_between(own, start, end)
+        == count_between(others, start, end)
+      and count_between(everyone, start + 1000, end - 1000)
+          - count_between(own, start + 1000, end - 1000)
+        == count_between(others, start + 1000, end - 1000)
+  }
+
+  claim is_answer(others, start, end)
+    == (count_between(others, start + 1000, end - 1000) >= 2
+      and count_between(others, start + 1000, end - 1000) == count_between(others, start, end))
 }
