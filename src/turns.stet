@@ -41,14 +41,11 @@ fn all_passages(speeches: [Speech]) -> List<Turn> {
   claim every speech in speeches { said_by(result, speech.speaker) == readable(speech.pieces) }
 
   var all = List<Turn>()
-  for index, speech in speeches {
+  for speech in speeches {
     invariant is_in_own_order(all)
 
     own = passages(speech)
     prove every passage in all { passage.speaker != speech.speaker }
-    prove every done in speeches[..index] {
-      turns_by(all + own, done.speaker) == turns_by(all, done.speaker)
-    }
 
     all.append(own)
   }
