@@ -1,13 +1,7 @@
 # Notes
 
 ## Open questions
-- **Does it have to read calls that other software saved?** SPEC.md names no format, so a call is a
-  text file of this program's own. It repeats keystrokes as real-time text does (RFC 4103), but it
-  isn't RTP. RTP numbers packets, some of which are empty, so it can only say that text *may* be
-  lost. Numbering each keystroke tells what was *truly* lost.
-- **What should a backspace do when it reaches a mark?** It was aimed at text that never arrived, and
-  nobody can tell how much of that there was. So it does nothing, and the words before the mark stay,
-  even if the speaker did erase them.
+None.
 
 ## Rules that must always hold
 1. Nothing that I typed once appears twice, however many copies of it arrive, and in whatever order.
@@ -23,6 +17,8 @@
 ## Other rules
 - A backspace erases one character as a person sees it, such as a whole emoji. It can go back past
   Enter into the speaker's earlier turns, and erased text is gone even if someone had answered it.
+- A backspace that reaches a mark does nothing, since nobody can tell how much text it was aimed at.
+  So the words before the mark stay, even if the speaker did erase them.
 - Turns are ordered by when they began, and a tie goes to the speaker who is listed first.
 - Only keys inside a pause decide whether it's answered, so one just before or after it doesn't matter.
   A pause runs across lost keys, from one that arrived to the next.
@@ -39,4 +35,6 @@
 - A packet counts as lost if it can't be read, its numbers don't count up, or its speaker isn't in the
   header. If two copies of a keystroke differ, the first in the file stands. All of these are reported.
   There's no checksum, so other damage goes unnoticed.
+- A saved call is in this program's own format. It repeats keystrokes as real-time text does
+  (RFC 4103), but it isn't RTP, and calls that other software saved aren't read.
 - A call with no readable header is refused.
