@@ -121,6 +121,8 @@ fn passages(speech: Speech) -> List<Turn> {
 }
 
 fn is_break(previous: Symbol, next: Piece) -> Bool {
+  claim result == can_come_in(previous, next)
+
   if previous is :line_break or next.pause.is_answered { return true }
   is_in_word = not is_blank(next.symbol) and not ends_word(previous)
   next.pause.ms >= if is_in_word { pause_inside_word_ms } else { pause_between_words_ms }
@@ -137,6 +139,19 @@ fn is_blank(symbol: Symbol) -> Bool {
     :line_break => true
     :mark(_) => false
   }
+}
+
+// Where another speaker's turn can come in, in README.md's words.
+spec fn can_come_in(previous: Symbol, next: Piece) -> Bool {
+  is_between_words = is_blank(previous) or is_blank(next.symbol) or match previous {
+    :character(character) => character is "." | "?" | "!" | "。" | "？" | "！"
+    :line_break | :mark(_) => true
+  }
+
+  previous is :line_break
+    or (next.pause.ms >= 3000 and is_between_words)
+    or next.pause.ms >= 10_000
+    or next.pause.is_answered
 }
 
 spec fn turns_by(turns: [Turn], speaker: Name) -> [Turn] {

@@ -55,6 +55,25 @@ test "another speaker comes in at a pause, which has to be longer inside a word"
   expect turns_of("hi_________bye", "_yo") == ["A:hi", "B:yo", "A:bye"]
 }
 
+// Whether B, who began a second after A, comes in before A's last key, if that follows a pause.
+fn comes_in(script: Str, pause_ms: Int) -> Bool {
+  var a = speech("A", script)
+  a.pieces[script.char_count() - 1].pause.ms = pause_ms
+  arrange([a, speech("B", "_yo")]).size == 3
+}
+
+test "a pause between words has to last 3 seconds, to the millisecond" {
+  script = each("hi b", "hi\u{3000}b", "hi.b", "hi?b", "hi!b", "hi。b", "hi？b", "hi！b", "hi#b")
+  expect not comes_in(script, 2999)
+  expect comes_in(script, 3000)
+}
+
+test "a pause inside a word has to last 10 seconds, to the millisecond" {
+  script = each("hib", "hi,b", "hi'b", "hi❤b", "hi?")
+  expect not comes_in(script, 9999)
+  expect comes_in(script, 10_000)
+}
+
 test "a turn goes on if nobody else comes in" {
   expect turns_of("hi/____________bye", "") == ["A:hi/bye"]
 }
