@@ -21,7 +21,7 @@ None.
   So the words before the mark stay, even if the speaker did erase them.
 - Turns are ordered by when they began, and a tie goes to the speaker who is listed first.
 - Only keys inside a pause decide whether it's answered, so one just before or after it doesn't matter.
-  A pause runs across lost keys, from one that arrived to the next.
+  A pause runs across lost keys, from one that arrived to the next, and there's none before the first.
 - A correction stays in the turn that it corrects, even after an answered pause. So does what's typed
   straight after it, up to the next place where a turn can come in. A pause between erasing and typing
   again can be such a place.

@@ -409,6 +409,16 @@ test "text that's lost at an answered pause is marked in both turns" with scenar
   })
 }
 
+test "there's no pause before the first key that arrived" with scenarios {
+  with_tool(() => {
+    typed = "19 Ann: x\n20 Ann: \\b\n20.5 Edith: Yes\n21 Ann: Hi\n"
+    lines = run_command("encode --copies 0", input: typed).stdout.lines()
+    delivered = lines.filter(line => not line.contains(`"x"`)).map(line => "{line}\n")
+    expect decode_lines(delivered).stdout
+      .starts_with("Ann (0:20)\n  [text lost]Hi\n\nEdith (0:20)\n  Yes\n\n[text lost] shows")
+  })
+}
+
 type Addition = Press where it != :backspace
 
 // Each key is followed by its delay, and the last by another second.

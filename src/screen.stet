@@ -20,15 +20,17 @@ pub data Piece { symbol: Symbol, at: Millis, pause: Pause }
 pub fn replay(events: [Event], is_answered: fn(Millis, Millis) -> Bool) -> List<Piece> {
   claim result.map(piece => piece.symbol) == left_standing(events)
 
-  var pieces = List<Piece>(), last_at: Millis = 0, last_key_at: Millis? = none, pause = Pause {}
+  var pieces = List<Piece>(), last_key_at: Millis? = none, pause = Pause {}
   for event in events {
     match event {
       :gap(gap, at) => pieces.push(Piece { symbol: :mark(gap), at, pause: Pause {} })
       :keystroke(Keystroke { at, key, .. }) => {
-        pause.ms = max(pause.ms, at - last_at)
-        last_at = at
         if key.is_pressed() {
-          if last_key_at is some(start) and is_answered(start, at) { pause.is_answered = true }
+          if last_key_at is some(start) {
+            pause.ms = max(pause.ms, at - start)
+            if is_answered(start, at) { pause.is_answered = true }
+          }
+
           last_key_at = at
         }
 

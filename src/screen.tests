@@ -47,15 +47,22 @@ test "a backspace stops at a mark" {
 test "a correction takes over the pause of what it replaces" {
   pieces = replay(
     [
-      :keystroke(Keystroke { number: 0, at: 9000, key: :character("a") }),
-      :keystroke(Keystroke { number: 1, at: 9100, key: :backspace }),
-      :keystroke(Keystroke { number: 2, at: 9200, key: :character("b") }),
-      :keystroke(Keystroke { number: 3, at: 9300, key: :character("x") }),
-      :keystroke(Keystroke { number: 4, at: 60_000, key: :backspace }),
-      :keystroke(Keystroke { number: 5, at: 60_200, key: :character("c") }),
+      :keystroke(Keystroke { number: 0, at: 0, key: :enter }),
+      :keystroke(Keystroke { number: 1, at: 9000, key: :character("a") }),
+      :keystroke(Keystroke { number: 2, at: 9100, key: :backspace }),
+      :keystroke(Keystroke { number: 3, at: 9200, key: :character("b") }),
+      :keystroke(Keystroke { number: 4, at: 9300, key: :character("x") }),
+      :keystroke(Keystroke { number: 5, at: 60_000, key: :backspace }),
+      :keystroke(Keystroke { number: 6, at: 60_200, key: :character("c") }),
     ],
     (_, _) => false,
   )
 
-  expect pieces.map(piece => piece.pause.ms) == [9000, 200]
+  expect pieces.map(piece => piece.pause.ms) == [0, 9000, 200]
+}
+
+test "a hang-up doesn't begin or end a pause" {
+  var events = events_of("a_b")
+  events[1] = :keystroke(Keystroke { number: 1, at: 1000, key: :hang_up })
+  expect replay(events, (_, _) => false).map(piece => piece.pause.ms) == [0, 2000]
 }
