@@ -1,3 +1,7 @@
+import ./call { Call }
+import ./keys { Key, Keystroke, Name }
+import ./model { Heard }
+import ./packets { Packet }
 import ./screen { Gap, Pause, Piece }
 
 fn typed(at: Millis, text: Str) -> List<Piece> {
@@ -56,3 +60,63 @@ test "a turn that follows a mark repeats it" {
 expect write([Speech { speaker: "Ann", pieces: [] }]) == ""
 expect clock(3_599_999) == "59:59"
 expect clock(3_605_000) == "1:00:05"
+expect clock(7_199_999) == "1:59:59"
+expect clock(7_260_000) == "2:01:00"
+expect clock(90_600_000) == "25:10:00"
+
+test "a speaker has only lost everything if nothing of theirs arrived" {
+  ann = Speech { speaker: "Ann", pieces: typed(61_000, "a") + lost(61_000, 1, none) }
+  expect describe_loss(ann) == "  Ann: everything after 1:01\n"
+}
+
+// The header's order isn't that of the alphabet, so that a tie can tell them apart.
+type Person = mum | ann | ben
+
+table Press | key: Key {
+  letter    | :character("a")
+  emoji     | :character("👍🏽")
+  full_stop | :character(".")
+  space     | :character(" ")
+  wide      | :character("\u{3000}")
+  enter     | :enter
+  backspace | :backspace
+  hang_up   | :hang_up
+}
+
+// These are on each side of every limit in the rules. A clock can also go back, or run for hours.
+const delays_ms = [0, 0, 1, 500, 999, 1000, 2999, 3000, 9999, 10_000, -2000, 59_000, 4_000_000]
+type Delay = Int where 0 <= it < delays_ms.size
+
+// How many of the speaker's keystrokes were lost just before this one.
+const losses = [0, 0, 0, 0, 0, 1, 2, 1000]
+type Loss = Int where 0 <= it < losses.size
+
+data Step { person: Person, delay: Delay, loss: Loss, press: Press }
+
+fn heard_in(steps: [Step]) -> List<Heard> {
+  var heard = Person.all.map(person => Heard { name: person.name, keystrokes: [] }), at = 0
+  for step in steps {
+    at = (at + delays_ms[step.delay]).abs()
+    edit keystrokes = heard[Int(step.person)].keystrokes
+    number = (keystrokes.last()?.number else -1) + 1 + losses[step.loss]
+    keystrokes.push(Keystroke { number, at, key: step.press.key })
+  }
+
+  heard
+}
+
+test "the whole transcript is a simple model's, to the last space" (steps: List<Step>) {
+  // Each start of the call is tried too, since so much depends on what arrived last.
+  for size in 0..=steps.size {
+    heard = heard_in(steps[..size])
+    var receiver = Call(heard.map(it => Name(it.name)))
+    for Heard { name, keystrokes } in reverse heard {
+      for keystroke in reverse keystrokes {
+        packet = Packet { speaker: name, sent: 0, copies: [], new: [keystroke] }
+        expect receiver.receive(packet) == :accepted
+      }
+    }
+
+    expect write(receiver.speeches()) == model.transcript(heard)
+  }
+}

@@ -1,0 +1,131 @@
+// A slow, plain decoder for tests to compare with. It's written from README.md and NOTES.md, and
+// shares no code with the real one.
+import ./keys { Key, Keystroke }
+
+// One person's keystrokes of which a copy arrived, in the order that they were typed.
+pub data Heard { name: Text, keystrokes: List<Keystroke> }
+
+// One character, line break or mark that was left standing, and the pause before it.
+data Cell { text: Text, at: Int, idle_ms: Int = 0, was_answered: Bool = false }
+
+// `began` is when the speaker began the stretch of text that holds this cell.
+data Placed { began: Int, name: Text, text: Text, is_after_mark: Bool }
+
+const mark = "[text lost]"
+
+// The whole of what `decode` should print, given the speakers in the header's order.
+pub fn transcript(call: [Heard]) -> Text {
+  placed = call.flat_map(heard => place(heard.name, standing(heard, call)))
+  var blocks = placed.sorted_by(it => it.began).chunks_by(it => it.name).map(turn => block(turn))
+  missing = call.map(heard => what_is_missing(heard)).join("")
+  if missing != "" {
+    blocks.push(
+      "[text lost] shows where typing never arrived. Corrections may have been lost\n"
+        + "with it, so the words just before it may be wrong. What's missing:\n{missing}"
+    )
+  }
+
+  blocks.join("\n")
+}
+
+fn standing(heard: Heard, call: [Heard]) -> List<Cell> {
+  others = call.filter(it => it.name != heard.name).flat_map(it => key_times(it.keystrokes))
+  var cells = List<Cell>(), next = Cell { text: "", at: 0 }
+  for index, Keystroke { number, at, key } in heard.keystrokes {
+    earlier = heard.keystrokes[..index]
+    if number > 0 and not earlier.any(it => it.number == number - 1) {
+      cells.push(Cell { text: mark, at })
+    }
+
+    if key == :hang_up { continue }
+    if key_times(earlier).last() is some(start) {
+      next.idle_ms = max(next.idle_ms, at - start)
+      if is_answered(start, at, others) { next.was_answered = true }
+    }
+
+    if key != :backspace {
+      cells.push(Cell { ..next, text: text_of(key), at })
+      next = Cell { text: "", at: 0 }
+    } else if cells.last() is some(cell) and cell.text != mark {
+      next = copy cell
+      cells.truncate(cells.size - 1)
+    }
+  }
+
+  last = heard.keystrokes.last()
+  if last?.key != :hang_up { cells.push(Cell { text: mark, at: last?.at else 0 }) }
+  cells
+}
+
+fn key_times(keystrokes: [Keystroke]) -> List<Int> {
+  keystrokes.filter(it => it.key != :hang_up).map(it => it.at)
+}
+
+fn is_answered(start: Int, end: Int, others: [Int]) -> Bool {
+  inside = others.filter(at => start <= at <= end)
+  inside.size >= 2 and inside.all(at => start + 1000 <= at <= end - 1000)
+}
+
+fn text_of(key: Key) -> Text {
+  if key is :character(text) { text } else { "\n" }
+}
+
+fn is_space(text: Str) -> Bool { text.chars.all(c => c.is_space()) }
+
+// A stretch begins with the first thing to read after a place where another speaker can come in.
+fn place(name: Str, cells: [Cell]) -> List<Placed> {
+  var placed = List<Placed>(), is_open = true
+  for index, cell in cells {
+    before = cells.get(index - 1)?.text else ""
+    is_between_words =
+      is_space(cell.text) or is_space(before) or [mark, ".", "?", "!", "。", "？", "！"].has(before)
+    needed_ms = if is_between_words { 3000 } else { 10_000 }
+    if before == "\n" or cell.was_answered or cell.idle_ms >= needed_ms { is_open = true }
+
+    var began = placed.last()?.began
+    if is_open and (before == mark or not is_space(cell.text)) {
+      began = max(began else 0, cell.at)
+      is_open = false
+    }
+
+    if began is some(at) {
+      placed.push(Placed { began: at, name, text: cell.text, is_after_mark: before == mark })
+    }
+  }
+
+  placed
+}
+
+fn block(turn: [Placed]) -> Text {
+  text = "{if turn[0].is_after_mark { mark } else { "" }}{turn.map(it => it.text).join("")}"
+  lines = text.split('\n').filter(line => not is_space(line)).map(line => "  {trimmed(line)}\n")
+  "{turn[0].name} ({elapsed(turn[0].began)})\n{lines.join("")}"
+}
+
+fn trimmed(line: Str) -> Text {
+  var chars = line.char_list()
+  while chars[0].is_space() { chars.remove(0) }
+  while chars[chars.size - 1].is_space() { chars.truncate(chars.size - 1) }
+  chars.map(c => "{c}").join("")
+}
+
+fn elapsed(ms: Int) -> Text {
+  hours = ms / 3_600_000
+  minutes = (ms - hours * 3_600_000) / 60_000
+  seconds = (ms - hours * 3_600_000 - minutes * 60_000) / 1000
+  start = if hours > 0 { "{hours}:{minutes / 10}{minutes % 10}" } else { "{minutes}" }
+  "{start}:{seconds / 10}{seconds % 10}"
+}
+
+fn what_is_missing(heard: Heard) -> Text {
+  last = heard.keystrokes.last() else return "  {heard.name}: everything\n"
+  count = last.number + 1 - heard.keystrokes.size
+  counted = if count == 1 { "1 keystroke" } else { "{count.with_commas()} keystrokes" }
+  rest = "everything after {elapsed(last.at)}"
+  match (count > 0, last.key == :hang_up) {
+    (false, true) => ""
+    (true, true) => "  {heard.name}: {counted}\n"
+    (false, false) => "  {heard.name}: {rest}\n"
+    (true, false) => "  {heard.name}: {counted}, and {rest}\n"
+  }
+}
