@@ -1,5 +1,7 @@
 // These tests run the real main on a simulated machine.
 import server/scenarios { CommandResult, run_command, start_command, write_file }
+import ./model as plain { Heard }
+import ./typist
 
 fn with_tool(scene: fn()) {
   scenarios.run(main, autostart: false, files: [("typing", "0.1 Ann: a\n0.4 Ann: \\b\n")], scene)
@@ -234,6 +236,39 @@ test "whatever happens to the packets, each person's text matches a simple model
     if not expected.any(text => text.has('#')) {
       expect decoded == run_command("decode", input: encoded.stdout)
     }
+  })
+}
+
+// Goes by when each packet was sent, and not by what it holds, so that `encode` is checked too.
+fn is_carried(name: Str, at: Int, copies: Int, delivered: [Str]) -> Bool {
+  for later in 0..=copies {
+    start = "\{\"speaker\":\"{name}\",\"sent\":{at - at % 300 + 300 + later * 300},"
+    if delivered.any(line => line.starts_with(start)) { return true }
+  }
+
+  false
+}
+
+type FewLines = List<typist.Line> where it.size <= 12
+
+test "whatever is typed and lost, the two commands print just what a simple model does" (
+  lines: FewLines,
+  fates: List<Fate>,
+  copies: packets.Copies,
+) with scenarios {
+  typed = typist.type_out(lines)
+  with_tool(() => {
+    sent = run_command("encode --copies {copies}", input: typed.text).stdout.lines()
+    delivered = deliver(sent[1..], fates)
+    heard = typed.keystrokes.map((name, keystrokes) => {
+      Heard {
+        name,
+        keystrokes: keystrokes.filter(it => is_carried(name, it.at, copies, delivered)),
+      }
+    })
+
+    expect run_command("decode", input: ([sent[0]] + delivered).join("\n"))
+      == CommandResult { stdout: plain.transcript(heard) }
   })
 }
 

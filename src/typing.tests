@@ -1,3 +1,5 @@
+import ./typist
+
 fn read_all(text: Str) -> Map<Name, List<Keystroke>> {
   var reader = Reader.new()
   for line in text.lines() { reader.add_line(line) }
@@ -49,4 +51,12 @@ test "a wrong line is refused" {
 test "a line that isn't UTF-8 is refused" {
   var reader = Reader.new()
   expect reader.add_line([0xff]) fails :not_utf8
+}
+
+test "any lines of emoji, accents, escapes and ranges are read as they were typed" (
+  lines: List<typist.Line>,
+) {
+  typed = typist.type_out(lines)
+  expect read_all(typed.text).map((name, keystrokes) => ("{name}", keystrokes))
+    == typed.keystrokes.map((name, keystrokes) => (name, keystrokes))
 }
