@@ -1,0 +1,29 @@
+part of packets
+
+spec fn is_keyed_by_time(by_time: Map<Int, Packet>, speaker: Name) -> Bool {
+  every sent, packet in by_time { packet.speaker == speaker and packet.sent == sent }
+}
+
+spec fn new_at(by_time: Map<Int, Packet>, sent: Int) -> [Keystroke] {
+  if by_time.get(sent) is some(packet) { packet.new } else { [] }
+}
+
+spec fn copies_at(by_time: Map<Int, Packet>, sent: Int) -> [Keystroke] {
+  if by_time.get(sent) is some(packet) { packet.copies } else { [] }
+}
+
+// The keystroke has gone into its first `count` packets, and nothing else has changed.
+spec fn is_added(
+  after: Map<Int, Packet>,
+  before: Map<Int, Packet>,
+  keystroke: Keystroke,
+  count: Int,
+) -> Bool {
+  every sent: Int {
+    new: [Keystroke] = if count > 0 and first_sent(keystroke) == sent { [keystroke] } else { [] }
+    copies: [Keystroke] = if is_repeated(keystroke, sent, count - 1) { [keystroke] } else { [] }
+    after.has(sent) == (before.has(sent) or new.size > 0 or copies.size > 0)
+      and new_at(after, sent) == new_at(before, sent) + new
+      and copies_at(after, sent) == copies_at(before, sent) + copies
+  }
+}
