@@ -23,6 +23,8 @@ pub Damage is Shown {
 }
 
 pub fn write<E>(typing: Map<Name, List<Keystroke>>, copies: Copies, add: fn([u8]) fails E) {
+  proved require every _, keystrokes in typing { keys.is_as_typed(keystrokes) }
+
   add("{json.encode(Header { speakers: typing.keys() })}\n")
   for packet in packets.send_all(typing, copies) { add("{json.encode(packet)}\n") }
 }

@@ -22,6 +22,13 @@ pub data Keystroke { number: Size, at: Millis, key: Key }
 
 pub Keystroke is Json
 
+// One speaker's typing as it's sent: the numbers count up from 0, and time never goes back.
+pub spec fn is_as_typed(keystrokes: [Keystroke]) -> Bool {
+  every i, keystroke in keystrokes {
+    keystroke.number == i and (i == 0 or keystrokes[i - 1].at <= keystroke.at)
+  }
+}
+
 // A key is written as a browser names it. No name is a single character, so they can't be mixed up.
 pub Key is Shown {
   fn text(self) -> Text {

@@ -16,6 +16,8 @@ pub Packet is Json { is_saved = true }
 
 // A copy with a wrong number would pass for another keystroke, and so be applied twice.
 pub fn Packet.is_numbered_in_order(self) -> Bool {
+  claim result == counts_up(@copies + @new)
+
   carried = @copies + @new
   for index in 1..carried.size {
     if carried[index].number != carried[index - 1].number + 1 { return false }
@@ -26,12 +28,19 @@ pub fn Packet.is_numbered_in_order(self) -> Bool {
 
 // Returns everyone's packets, in the order that they're sent.
 pub fn send_all(typing: Map<Name, List<Keystroke>>, copies: Copies) -> List<Packet> {
+  proved require every _, keystrokes in typing { keys.is_as_typed(keystrokes) }
+
   // There's a packet for each keystroke, and one for each of its copies.
   claim every speaker, keystrokes in typing { sends_each(result, speaker, keystrokes, copies) }
 
   // A packet holds all of its speaker's keystrokes that are due in it, in order, and nothing else.
   claim every packet in result {
     typing.get(packet.speaker) is some(keystrokes) and holds_what_is_due(packet, keystrokes, copies)
+  }
+
+  // So the decoder never takes one for a misnumbered packet.
+  claim every packet in result { counts_up(packet.copies + packet.new) } by {
+    due_keystrokes_count_up(packet, typing[packet.speaker], copies)
   }
 
   claim every i in 1..result.size { result[i - 1].sent <= result[i].sent }
@@ -110,4 +119,8 @@ spec fn sends_each(packets: [Packet], speaker: Name, keystrokes: [Keystroke], co
 spec fn holds_what_is_due(packet: Packet, keystrokes: [Keystroke], copies: Int) -> Bool {
   packet.new == keystrokes.filter(it => first_sent(it) == packet.sent)
     and packet.copies == keystrokes.filter(it => is_repeated(it, packet.sent, copies))
+}
+
+spec fn counts_up(keystrokes: [Keystroke]) -> Bool {
+  every i in 1..keystrokes.size { keystrokes[i].number == keystrokes[i - 1].number + 1 }
 }

@@ -15,6 +15,7 @@ pub table Problem   | message: LogLine {
 }
 
 pub type Reader { by_speaker: Map<Name, List<Keystroke>> }
+  claim every _, keystrokes in @by_speaker { keys.is_as_typed(keystrokes) }
 
 pub fn Reader.new() -> Reader { Reader { by_speaker: Map() } }
 
@@ -30,7 +31,17 @@ pub fn Reader.add_line(edit self, bytes: [u8]) {
 
   edit keystrokes = @by_speaker.get_or_insert(speaker, [])
   if keystrokes.last() is some(last) and start < last.at { fail Problem.time_goes_back }
+  spec before = keystrokes
   for index, key in pressed {
+    invariant keys.is_as_typed(keystrokes) and keystrokes.size == before.size + index
+    invariant if keystrokes.last() is some(last) {
+      if index == 0 {
+        last.at <= start
+      } else {
+        last.at == start + (end - start) * (index - 1) / max(pressed.size - 1, 1)
+      }
+    }
+
     at = spread(start, end, index, pressed.size)
     keystrokes.push(Keystroke { number: keystrokes.size, at, key })
   }
@@ -39,6 +50,8 @@ pub fn Reader.add_line(edit self, bytes: [u8]) {
 // A speaker hangs up at the time of their last keystroke, so that both travel in the same packets.
 // The hang-up is then never lost on its own, which would leave a mark where no text is missing.
 pub fn Reader.finish(take self) -> Map<Name, List<Keystroke>> {
+  claim every _, keystrokes in result { keys.is_as_typed(keystrokes) }
+
   for _, edit keystrokes in @by_speaker {
     last = keystrokes.last() else panic("every line has a key")
     keystrokes.push(Keystroke { number: keystrokes.size, at: last.at, key: :hang_up })
@@ -50,6 +63,7 @@ pub fn Reader.finish(take self) -> Map<Name, List<Keystroke>> {
 // Spaces `count` keys evenly, with the first at `start` and the last at `end`.
 fn spread(start: Millis, end: Millis, index: Size, count: Size) -> Millis {
   require start <= end, index < count
+  claim result == start + (end - start) * index / max(count - 1, 1)
 
   if index == 0 { return start }
   start + ((end - start).mul_div(index, count - 1, :down) else panic("it's at most end - start"))

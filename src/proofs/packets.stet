@@ -27,3 +27,27 @@ spec fn is_added(
       and copies_at(after, sent) == copies_at(before, sent) + copies
   }
 }
+
+proof fn due_keystrokes_count_up(packet: Packet, keystrokes: [Keystroke], copies: Copies) {
+  require keys.is_as_typed(keystrokes), holds_what_is_due(packet, keystrokes, copies)
+  claim counts_up(packet.copies + packet.new)
+
+  due_so_far(keystrokes, packet.sent, copies)
+}
+
+// Time only goes forward, so what's due in a packet is one run of the keystrokes.
+proof fn due_so_far(keystrokes: [Keystroke], sent: Int, copies: Copies) {
+  require keys.is_as_typed(keystrokes)
+
+  spec new = keystrokes.filter(it => first_sent(it) == sent)
+  spec carried = keystrokes.filter(it => is_repeated(it, sent, copies)) + new
+  claim counts_up(carried)
+  claim if keystrokes.last() is some(last) {
+    (first_sent(last) >= sent or new.size == 0)
+      and (first_sent(last) > sent
+        or carried.size == 0
+        or (carried.last() == last and first_sent(last) >= sent - copies * 300 and sent % 300 == 0))
+  }
+
+  if keystrokes.size > 0 { due_so_far(keystrokes[..keystrokes.size - 1], sent, copies) }
+}
