@@ -1,0 +1,78 @@
+part of turns
+
+spec fn precedes(a: Turn, b: Turn) -> Bool { a.at <= b.at and a.position < b.position }
+
+spec fn is_in_own_order(turns: [Turn]) -> Bool {
+  every j in 0..turns.size {
+    every i in 0..j {
+      turns[i].speaker != turns[j].speaker or precedes(turns[i], turns[j])
+    }
+  }
+}
+
+proof fn own_order_is_unique(one: [Turn], other: [Turn], speaker: Name) {
+  require is_in_own_order(one), is_in_own_order(other), is_permutation(one, other)
+  claim turns_by(one, speaker) == turns_by(other, speaker)
+
+  own_turns_ascend(one, speaker)
+  own_turns_ascend(other, speaker)
+  permutation_filter(one, other, turn => turn.speaker == speaker)
+  same_members_sorted(
+    turns_by(one, speaker),
+    turns_by(other, speaker),
+    (a, b) => a.position < b.position,
+  )
+}
+
+proof fn own_turns_ascend(turns: [Turn], speaker: Name) {
+  require is_in_own_order(turns)
+  claim turns_by(turns, speaker).strictly_sorted((a, b) => a.position < b.position)
+
+  if turns.size > 0 { own_turns_ascend(turns[..turns.size - 1], speaker) }
+}
+
+spec fn is_passage(turn: Turn, pieces: [Piece]) -> Bool {
+  is_excerpt(turn, pieces) and began(pieces, end_of(turn) - 1) == turn.at
+}
+
+spec fn is_gapless(turns: [Turn]) -> Bool {
+  every i in 1..turns.size { turns[i].position == end_of(turns[i - 1]) }
+}
+
+spec fn are_passages(turns: [Turn], speeches: [Speech]) -> Bool {
+  (every turn in turns { is_passage(turn, pieces_of(speeches, turn.speaker)) })
+    and every speaker: Name { is_gapless(turns_by(turns, speaker)) }
+}
+
+spec fn is_in_listed_order(turns: [Turn], speeches: [Speech]) -> Bool {
+  every j in 0..turns.size {
+    every i in 0..j {
+      rank(speeches, turns[i].speaker) <= rank(speeches, turns[j].speaker)
+    }
+  }
+}
+
+spec fn is_in_time_order(turns: [Turn], speeches: [Speech]) -> Bool {
+  every i in 1..turns.size {
+    a = turns[i - 1]
+    b = turns[i]
+    a.at < b.at or (a.at == b.at and rank(speeches, a.speaker) <= rank(speeches, b.speaker))
+  }
+}
+
+proof fn neighbors_touch(turns: [Turn], i: Size) {
+  require i < turns.size, is_gapless(turns_by(turns, turns[i].speaker))
+  claim if i > 0 and turns[i - 1].speaker == turns[i].speaker {
+    turns[i].position == end_of(turns[i - 1])
+  }
+
+  speaker = turns[i].speaker
+  if i > 0 and turns[i - 1].speaker == speaker {
+    before = turns_by(turns[..i - 1], speaker)
+    prove turns == turns[..i - 1] + [turns[i - 1], turns[i]] + turns[i + 1..]
+    prove turns_by(turns, speaker)
+      == before + [turns[i - 1], turns[i]] + turns_by(turns[i + 1..], speaker)
+    prove turns_by(turns, speaker)[before.size] == turns[i - 1]
+    prove turns_by(turns, speaker)[before.size + 1] == turns[i]
+  }
+}
