@@ -1,10 +1,12 @@
 // The receiving end of a call. Each speaker has their own inbox, and their text comes from that
 // alone.
+part proofs/call
+
 import ./inbox { Inbox }
-import ./keys { Keystroke, Name }
+import ./keys { Keystroke, Millis, Name }
 import ./packets { Packet }
 import ./pauses { Timeline }
-import ./screen
+import ./screen { Piece }
 import ./turns { Speech }
 
 pub type Call { inboxes: Map<Name, Inbox> }
@@ -60,13 +62,72 @@ pub fn Call.speeches(self) -> List<Speech> {
       == screen.left_standing(@inboxes[speech.speaker].events())
   }
 
-  everyone = Timeline(@inboxes.map((_, inbox) => inbox.key_times()).join([]))
-  @inboxes.map((speaker, inbox) => {
-    own = Timeline(inbox.key_times())
-    pieces =
-      screen.replay(inbox.events(), (start, end) => pauses.is_answered(start, end, own, everyone))
-    Speech { speaker, pieces }
-  })
+  // Each pause runs from one of those keys to the next, and only others' keys can answer it.
+  claim every speech in result {
+    speech.pieces == pieces_for(@inboxes[speech.speaker], times_of_others(@inboxes, speech.speaker))
+  }
+
+  everyone = Timeline(@key_times())
+  prove every speaker, inbox in @inboxes {
+    is_permutation(everyone.times, inbox.times_pressed() + times_of_others(@inboxes, speaker))
+  } by {
+    others_are_the_rest(@inboxes, speaker)
+    permutation_transitive(
+      everyone.times,
+      times_in(@inboxes.entry_list()),
+      inbox.times_pressed() + times_of_others(@inboxes, speaker),
+    )
+  }
+
+  @inboxes.map((speaker, inbox) => Speech { speaker, pieces: replay(inbox, everyone) })
+}
+
+fn Call.key_times(self) -> List<Millis> {
+  claim result == times_in(@inboxes.entry_list())
+
+  var times = List<Millis>()
+  for _, inbox in @inboxes { times.append(inbox.key_times()) }
+  times
+}
+
+// `everyone` has the times of all keys, including those in this inbox.
+fn replay(inbox: Inbox, everyone: Timeline) -> List<Piece> {
+  claim result.map(piece => piece.symbol) == screen.left_standing(inbox.events())
+  claim every others: [Millis] {
+    if is_permutation(everyone.times, inbox.times_pressed() + others) {
+      result == pieces_for(inbox, others)
+    }
+  }
+
+  own = Timeline(inbox.key_times())
+  events = inbox.events()
+  prove every others: [Millis] {
+    if is_permutation(everyone.times, inbox.times_pressed() + others) {
+      screen.replayed(events, (start, end) => pauses.is_answered(start, end, own, everyone)).pieces
+        == pieces_for(inbox, others)
+    }
+  } by {
+    prove is_permutation(everyone.times, own.times + others)
+    screen.same_answers(
+      events,
+      (start, end) => pauses.is_answered(start, end, own, everyone),
+      (start, end) => pauses.is_answer(others, start, end),
+    )
+  }
+
+  screen.replay(events, (start, end) => pauses.is_answered(start, end, own, everyone))
+}
+
+spec fn pieces_for(inbox: Inbox, others: [Millis]) -> [Piece] {
+  screen.replayed(inbox.events(), (start, end) => pauses.is_answer(others, start, end)).pieces
+}
+
+spec fn times_of_others(inboxes: Map<Name, Inbox>, speaker: Name) -> [Millis] {
+  times_in(inboxes.entry_list().filter(entry => entry.key != speaker))
+}
+
+spec fn times_in(entries: [MapEntry<Name, Inbox>]) -> [Millis] {
+  entries.flat_map(entry => entry.value.times_pressed())
 }
 
 spec fn has_taken_in(after: Inbox, before: Inbox, carried: [Keystroke]) -> Bool {

@@ -40,6 +40,8 @@ pub fn Inbox.events(self) -> List<Event> {
 
 // When each key that arrived was pressed, in no particular order.
 pub fn Inbox.key_times(self) -> List<Millis> {
+  claim result == @times_pressed()
+
   var times = List<Millis>()
   for _, keystroke in @by_number {
     if keystroke.key.is_pressed() { times.push(keystroke.at) }
@@ -87,6 +89,14 @@ fn with_gaps(keystrokes: [Keystroke]) -> List<Event> {
 
   if not has_hung_up { events.push(:gap(Gap { first: next, end: none }, last_at)) }
   events
+}
+
+// Enter and Backspace count as keys, and a hang-up doesn't. Only keys that arrived count, each
+// once.
+pub spec fn Inbox.times_pressed(self) -> [Millis] {
+  @by_number.values()
+    .filter(keystroke => keystroke.key is not :hang_up)
+    .map(keystroke => keystroke.at)
 }
 
 spec fn is_ascending(keystrokes: [Keystroke]) -> Bool {

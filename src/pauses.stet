@@ -6,7 +6,7 @@ const fewest_keys_in_answer = 2
 const quiet_around_answer_ms = 1000
 
 // When some keys were pressed. It's sorted, so that a long call needn't be read for each pause.
-pub type Timeline { times: List<Millis> }
+pub type Timeline { pub readonly times: List<Millis> }
   claim @times.is_sorted()
 
 pub fn Timeline.new(take times: List<Millis>) -> Timeline {
@@ -29,6 +29,8 @@ fn Timeline.count(self, first: Int, last: Int) -> Int {
 
 // `everyone` includes the speaker's `own` keys, so that one timeline serves any number of speakers.
 pub fn is_answered(start: Millis, end: Millis, own: Timeline, everyone: Timeline) -> Bool {
+  claim never panics
+  claim terminates
   claim every others: [Millis] {
     if is_permutation(everyone.times, own.times + others) {
       result == is_answer(others, start, end)
@@ -47,7 +49,7 @@ pub fn is_answered(start: Millis, end: Millis, own: Timeline, everyone: Timeline
 }
 
 // The rule, in README.md's words, given when the other speakers pressed their keys.
-spec fn is_answer(others: [Millis], start: Int, end: Int) -> Bool {
+pub spec fn is_answer(others: [Millis], start: Int, end: Int) -> Bool {
   others.count(at => start <= at <= end) >= 2 and every at in others {
     if start <= at <= end { at - start >= 1000 and end - at >= 1000 }
   }
