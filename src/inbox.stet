@@ -28,6 +28,7 @@ pub fn Inbox.add(edit self, keystroke: Keystroke) -> Bool {
 // Gaps are only decided here, once the whole call is in, so a packet is never too late to fill one.
 pub fn Inbox.events(self) -> List<Event> {
   claim is_whole_account(result)
+  claim every i in 0..result.size { is_well_placed(result, i) }
 
   // Every keystroke that arrived is there, and no other.
   claim every _, keystroke in @by_number { result.has(:keystroke(keystroke)) }
@@ -61,6 +62,7 @@ fn Inbox.in_typed_order(self) -> List<Keystroke> {
 fn with_gaps(keystrokes: [Keystroke]) -> List<Event> {
   proved require is_ascending(keystrokes)
   claim is_whole_account(result)
+  claim every i in 0..result.size { is_well_placed(result, i) }
   claim every keystroke in keystrokes { result.has(:keystroke(keystroke)) }
   claim every event in result {
     if event is :keystroke(keystroke) { keystrokes.has(keystroke) }
@@ -69,6 +71,8 @@ fn with_gaps(keystrokes: [Keystroke]) -> List<Event> {
   var events = List<Event>(), next = 0, last_at: Millis = 0, has_hung_up = false
   for index, keystroke in keystrokes {
     invariant is_unbroken(events)
+    invariant every i in 0..events.size { is_well_placed(events, i) }
+    invariant last_at == if index == 0 { 0 } else { keystrokes[index - 1].at }
     invariant if index == 0 {
       next == 0 and events.size == 0 and not has_hung_up
     } else {
@@ -134,6 +138,15 @@ pub spec fn is_whole_account(events: [Event]) -> Bool {
   last = events.last() else return false
   follows_hang_up = events.size > 1 and is_hang_up(events[events.size - 2])
   is_unbroken(events) and (is_hang_up(last) or (end_of(last) is none and not follows_hang_up))
+}
+
+// A gap is a whole run of lost keystrokes, so it has just one mark. It has the time of the
+// keystroke after it, or if it has no end, that of the one before.
+spec fn is_well_placed(events: [Event], i: Int) -> Bool {
+  some(:gap(gap, at)) = events.get(i) else return true
+  if gap.end is none and i == 0 { return at == 0 }
+  neighbor = if gap.end is none { i - 1 } else { i + 1 }
+  events.get(neighbor) is some(:keystroke(keystroke)) and keystroke.at == at
 }
 
 pub spec fn covers(event: Event, number: Int) -> Bool {
