@@ -1,8 +1,8 @@
 // The receiving end of a call. Each speaker has their own inbox, and their text comes from that
 // alone.
-part proofs/call
+part replies, proofs/call
 
-import ./inbox { Inbox }
+import ./inbox { Inbox, nothing_counts_twice }
 import ./keys { Keystroke, Millis, Name }
 import ./packets { Packet }
 import ./pauses { Timeline }

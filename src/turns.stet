@@ -3,7 +3,7 @@
 //
 // Each text is cut into passages, wherever another speaker could fairly come in. The passages are
 // ordered by when they began, and a speaker's neighboring ones join up again into a turn.
-part proofs/turns
+part proofs/turns, proofs/reading_order
 
 import unicode
 import ./keys { Millis, Name }
@@ -183,7 +183,7 @@ fn ends_word(symbol: Symbol) -> Bool {
   is_blank(symbol) or [".", "?", "!", "。", "？", "！"].has(character)
 }
 
-fn is_blank(symbol: Symbol) -> Bool {
+pub fn is_blank(symbol: Symbol) -> Bool {
   // The claims about turns let blanks be dropped, so a mark must never be one.
   claim if symbol is :mark(_) { not result }
 
@@ -241,7 +241,7 @@ spec fn rank(speeches: [Speech], speaker: Name) -> Int {
   speeches.find_where(speech => speech.speaker == speaker) else speeches.size
 }
 
-spec fn pieces_of(speeches: [Speech], speaker: Name) -> [Piece] {
+pub spec fn pieces_of(speeches: [Speech], speaker: Name) -> [Piece] {
   if speeches.get(rank(speeches, speaker)) is some(speech) { speech.pieces } else { [] }
 }
 

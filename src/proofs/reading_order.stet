@@ -1,0 +1,82 @@
+// When people wait for each other, the order of turns is the order in which they typed.
+part of turns
+
+// Nobody's clock goes back, and whenever someone else types in a speaker's pause, it's answered.
+pub spec fn is_orderly(pieces: [Piece], other: [Piece]) -> Bool {
+  never_goes_back(pieces) and every i in 1..pieces.size {
+    pieces[i].pause.is_answered or not other.any(it => pieces[i - 1].at <= it.at <= pieces[i].at)
+  }
+}
+
+pub spec fn never_goes_back(pieces: [Piece]) -> Bool {
+  every j in 0..pieces.size {
+    every i in 0..j { pieces[i].at <= pieces[j].at }
+  }
+}
+
+// Of two symbols in different turns, the one that's printed first was typed first.
+pub proof fn printed_as_typed(speeches: [Speech], i: Size, a: Size, j: Size, b: Size) {
+  require has_each_speaker_once(speeches)
+
+  spec turns = arrange(speeches)
+
+  require i < j < turns.size, a < turns[i].symbols.size, b < turns[j].symbols.size
+  require not is_blank(turns[i].symbols[a])
+
+  spec first = pieces_of(speeches, turns[i].speaker)
+  spec second = pieces_of(speeches, turns[j].speaker)
+
+  require never_goes_back(second)
+  require turns[i].speaker == turns[j].speaker or is_orderly(first, second)
+
+  claim first[turns[i].position + a].at <= second[turns[j].position + b].at
+
+  earlier = turns[i].position + a
+  later = turns[j].position + b
+  order_carries(turns, speeches, i, j)
+  began_ascends(first, earlier, end_of(turns[i]) - 1)
+  began_ascends(second, turns[j].position, later)
+  if turns[i].speaker == turns[j].speaker {
+    if later < earlier { began_ascends(first, later, earlier) }
+  } else {
+    began_is_past(second, later)
+    begins_after_other(first, second, earlier, later)
+  }
+}
+
+// What holds of two turns in a row holds of any two, except that they may have the same speaker.
+proof fn order_carries(turns: [Turn], speeches: [Speech], i: Size, j: Size) {
+  require every k in 1..turns.size { comes_next(turns[k - 1], turns[k], speeches) }
+  require i < j < turns.size
+
+  spec last_began = began(pieces_of(speeches, turns[i].speaker), end_of(turns[i]) - 1)
+  claim last_began < turns[j].at
+    or (last_began == turns[j].at
+      and rank(speeches, turns[i].speaker) < rank(speeches, turns[j].speaker))
+
+  if j > i + 1 { order_carries(turns, speeches, i, j - 1) }
+}
+
+proof fn began_ascends(pieces: [Piece], i: Size, j: Size) {
+  require i <= j < pieces.size
+  claim began(pieces, i) <= began(pieces, j)
+
+  if j > i { began_ascends(pieces, i, j - 1) }
+}
+
+proof fn began_is_past(pieces: [Piece], i: Size) {
+  require never_goes_back(pieces), i < pieces.size
+  claim began(pieces, i) <= pieces[i].at
+
+  if i > 0 { began_is_past(pieces, i - 1) }
+}
+
+// After someone else has typed, the next thing to read begins a new passage.
+proof fn begins_after_other(pieces: [Piece], other: [Piece], i: Size, k: Size) {
+  require is_orderly(pieces, other), i < pieces.size, k < other.size
+  claim if other[k].at < pieces[i].at {
+    other[k].at < began(pieces, i) or (is_open(pieces, i) and not shows_something(pieces, i))
+  }
+
+  if i > 0 { begins_after_other(pieces, other, i - 1, k) }
+}
