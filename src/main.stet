@@ -42,6 +42,10 @@ fn encode(input: Path?, copies: packets.Copies) -> u8 {
 // A damaged packet is as good as a lost one, so it's reported, and the rest of the call is still
 // read.
 fn decode(input: Path?) -> u8 {
+  claim if succeeds and result <= 1 {
+    any transcript.write returned text { io.printed() == text }
+  }
+
   var reader = io.reader_or_stdin(input), line_number = 1, exit_code: u8 = 0
   header = reader.read_line() else return io.report(exit_bad_input, "livetext: the call is empty")
   var receiver = call_file.read_header(header)

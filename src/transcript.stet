@@ -1,28 +1,58 @@
 // Writes a call for a person to read. Lines aren't wrapped, so that they reflow in large print.
 import unicode
 import ./keys { Millis }
+import ./screen { Gap, Piece, Symbol }
 import ./turns { Speech, Turn }
 
 const mark = "[text lost]"
 
+const explanation = """
+  {mark} shows where typing never arrived. Corrections may have been lost
+  with it, so the words just before it may be wrong. What's missing:
+
+  """
+
 pub fn write(speeches: [Speech]) -> Text {
   proved require turns.has_each_speaker_once(speeches)
 
-  var blocks = turns.arrange(speeches).map(turn => write_turn(turn))
-  losses = speeches.filter_map(speech => describe_loss(speech))
-  if not losses.is_empty() {
-    blocks.push("""
-      {mark} shows where typing never arrived. Corrections may have been lost
-      with it, so the words just before it may be wrong. What's missing:
-      {losses.join("")}
-      """)
+  // Every turn is printed, with a blank line before the next. Only the list of losses follows them.
+  spec printed = turns.arrange(speeches).map(turn => write_turn(turn))
+  spec listed = speeches.filter_map(speech => describe_loss(speech))
+  claim if listed.size == 0 { result == printed.join("\n") }
+  claim if listed.size > 0 and printed.size > 0 {
+    result == printed.join("\n") + "\n" + explanation + listed.join("")
   }
 
+  var blocks = turns.arrange(speeches).map(turn => write_turn(turn))
+  losses = speeches.filter_map(speech => describe_loss(speech))
+  if not losses.is_empty() { blocks.push(explanation + losses.join("")) }
   blocks.join("\n")
 }
 
 // Everything typed is indented, so nobody can type a line that passes for another's heading.
 fn write_turn(turn: Turn) -> Text {
+  claim result
+    == turn.speaker
+      + " ("
+      + clock(turn.at)
+      + ")\n"
+      + text_of(turn).parts('\n').flat_map(line => printed_line(line))
+
+  var block = "{turn.speaker} ({clock(turn.at)})\n"
+  text = text_of(turn)
+  for line in text.split('\n') {
+    words = unicode.trim(line)
+    if not words.is_empty() { block.add("  {words}\n") }
+  }
+
+  block
+}
+
+fn text_of(turn: Turn) -> Text {
+  claim result
+    == (if turn.follows_mark { "[text lost]" } else { "" })
+      + turn.symbols.flat_map(symbol => spelling(symbol))
+
   var text = ""
   if turn.follows_mark { text.add(mark) }
   for symbol in turn.symbols {
@@ -33,18 +63,33 @@ fn write_turn(turn: Turn) -> Text {
     }
   }
 
-  var block = "{turn.speaker} ({clock(turn.at)})\n"
-  for line in text.split('\n') {
-    words = unicode.trim(line)
-    if not words.is_empty() { block.add("  {words}\n") }
-  }
-
-  block
+  text
 }
 
 fn describe_loss(speech: Speech) -> Text? {
+  spec lost = speech.pieces.sum(piece => keystrokes_lost(piece))
+  spec endless = speech.pieces.filter(piece => piece.symbol is :mark(Gap { end: none, .. })).last()
+  spec start = "  " + speech.speaker + ": "
+  spec counted = decimal_with_commas(lost) + if lost == 1 { " keystroke" } else { " keystrokes" }
+  claim (result is none) == (lost <= 0 and endless is none)
+  claim if result is some(line) {
+    match endless {
+      none => line == start + counted + "\n"
+      some(piece) if lost > 0 => line == start + counted + ", and " + rest_lost(piece) + "\n"
+      some(piece) => line == start + rest_lost(piece) + "\n"
+    }
+  }
+
   var count = 0, rest: Text? = none
-  for piece in speech.pieces {
+  for index, piece in speech.pieces {
+    invariant count == speech.pieces[..index].sum(it => keystrokes_lost(it))
+    invariant match speech.pieces[..index]
+        .filter(it => it.symbol is :mark(Gap { end: none, .. }))
+        .last() {
+      some(last) => rest is some(words) and words == rest_lost(last)
+      none => rest is none
+    }
+
     :mark(gap) = piece.symbol else continue
     match gap.end {
       some(end) => count += end - gap.first
@@ -60,8 +105,49 @@ fn describe_loss(speech: Speech) -> Text? {
 }
 
 fn clock(at: Millis) -> Text {
+  claim result == elapsed(at)
+
   minutes = at / 60_000
   seconds = (at / 1000 % 60).zero_pad(2)
   if minutes < 60 { return "{minutes}:{seconds}" }
   "{minutes / 60}:{(minutes % 60).zero_pad(2)}:{seconds}"
+}
+
+spec fn spelling(symbol: Symbol) -> [u8] {
+  match symbol {
+    :character(character) => character.bytes
+    :line_break => "\n"
+    :mark(_) => "[text lost]"
+  }
+}
+
+// A line loses only the spaces at its ends, and is left out if that's all there is.
+spec fn printed_line(line: [u8]) -> [u8] {
+  if line.utf8() is some(text) and unicode.trim(text).size > 0 {
+    "  " + unicode.trim(text) + "\n"
+  } else {
+    []
+  }
+}
+
+spec fn keystrokes_lost(piece: Piece) -> Int {
+  if piece.symbol is :mark(Gap { first, end: some(end) }) { end - first } else { 0 }
+}
+
+// It's only "everything" if not even the first keystroke arrived.
+spec fn rest_lost(piece: Piece) -> [u8] {
+  if piece.symbol is :mark(Gap { first: 0, .. }) {
+    "everything"
+  } else {
+    "everything after " + elapsed(piece.at)
+  }
+}
+
+// M:SS for the first hour, and then H:MM:SS, rounded down.
+spec fn elapsed(ms: Int) -> [u8] {
+  hours = ms / 3_600_000
+  minutes = ms % 3_600_000 / 60_000
+  seconds = zero_padded(ms % 60_000 / 1000, 2)
+  if hours == 0 { return signed_decimal(minutes) + ":" + seconds }
+  signed_decimal(hours) + ":" + zero_padded(minutes, 2) + ":" + seconds
 }
