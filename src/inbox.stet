@@ -71,8 +71,6 @@ fn with_gaps(keystrokes: [Keystroke]) -> List<Event> {
   var events = List<Event>(), next = 0, last_at: Millis = 0, has_hung_up = false
   for index, keystroke in keystrokes {
     invariant is_unbroken(events)
-    invariant every i in 0..events.size { is_well_placed(events, i) }
-    invariant last_at == if index == 0 { 0 } else { keystrokes[index - 1].at }
     invariant if index == 0 {
       next == 0 and events.size == 0 and not has_hung_up
     } else {

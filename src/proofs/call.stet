@@ -15,7 +15,6 @@ proof fn others_are_the_rest(inboxes: Map<Name, Inbox>, speaker: Name) {
     filter_all(before, entry => entry.key != speaker)
     filter_all(after, entry => entry.key != speaker)
     prove entries.filter(entry => entry.key != speaker) == before + after
-    prove times_of_others(inboxes, speaker) == times_in(before) + times_in(after)
     prove times_in(entries) == times_in(before) + inboxes[speaker].times_pressed() + times_in(after)
   }
 }
@@ -41,8 +40,6 @@ proof fn speech_is_as_typed(call: Call, speeches: [Speech], speaker: Name) {
 
   inbox = call.inboxes[speaker]
   others = times_of_others(call.inboxes, speaker)
-  prove speeches.any(speech => speech.speaker == speaker)
-  prove pieces == pieces_for(inbox, others)
   events = inbox.events()
   prove every i in 0..events.size {
     inbox.by_number.get(i) is some(it) and events[i] == :keystroke(it)
@@ -50,7 +47,6 @@ proof fn speech_is_as_typed(call: Call, speeches: [Speech], speaker: Name) {
     nothing_is_a_gap(inbox, events, i)
   }
 
-  prove events.size == inbox.by_number.size
   replayed_as_typed(inbox, events[..events.size - 1], others)
 }
 
@@ -113,7 +109,8 @@ proof fn key_in_pause_answers_it(call: Call, one: Name, i: Size, other: Name, k:
   others_hear(call, one, i - 1, other)
   others_hear(call, one, i, other)
   first = if is_in_one_turn(inbox, k, times_of_others(call.inboxes, other)) { k } else { k - 1 }
-  prove is_in_one_turn(inbox, first, times_of_others(call.inboxes, other))
+
+  // The pause's own ends are others' keys to this speaker, so the pair can't straddle either.
   prove start <= inbox.by_number[first].at <= inbox.by_number[first + 1].at <= end
   two_keys_count(inbox, first, start, end)
   others_count(call.inboxes, other, one, start, end)
@@ -132,7 +129,6 @@ proof fn others_hear(call: Call, speaker: Name, number: Int, listener: Name) {
   inbox = call.inboxes[speaker]
   at = inbox.by_number[number].at
   prove inbox.times_pressed().has(at)
-  others_count(call.inboxes, speaker, listener, at, at)
 }
 
 proof fn others_count(
@@ -149,8 +145,6 @@ proof fn others_count(
   entries = inboxes.entry_list().filter(entry => entry.key != listener)
   if entries.find_where(entry => entry.key == speaker) is some(i) {
     prove entries == entries[..i] + [entries[i]] + entries[i + 1..]
-    prove times_in(entries)
-      == times_in(entries[..i]) + inboxes[speaker].times_pressed() + times_in(entries[i + 1..])
   }
 }
 

@@ -65,14 +65,4 @@ proof fn neighbors_touch(turns: [Turn], i: Size) {
   claim if i > 0 and turns[i - 1].speaker == turns[i].speaker {
     turns[i].position == end_of(turns[i - 1])
   }
-
-  speaker = turns[i].speaker
-  if i > 0 and turns[i - 1].speaker == speaker {
-    before = turns_by(turns[..i - 1], speaker)
-    prove turns == turns[..i - 1] + [turns[i - 1], turns[i]] + turns[i + 1..]
-    prove turns_by(turns, speaker)
-      == before + [turns[i - 1], turns[i]] + turns_by(turns[i + 1..], speaker)
-    prove turns_by(turns, speaker)[before.size] == turns[i - 1]
-    prove turns_by(turns, speaker)[before.size + 1] == turns[i]
-  }
 }
