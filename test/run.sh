@@ -16,3 +16,9 @@ code=0
 "$PROGRAM" decode call > /dev/full 2> err || code=$?
 test "$code" = 3
 grep -q 'the output is incomplete' err
+
+# Nor must a call that couldn't be saved.
+code=0
+"$PROGRAM" encode typing > /dev/full 2> err || code=$?
+test "$code" = 3
+grep -q 'the output is incomplete' err
