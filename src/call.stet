@@ -17,6 +17,11 @@ pub fn Call.new(speakers: [Name]) -> Call {
   claim every speaker: Name { result.inboxes.has(speaker) == speakers.has(speaker) }
   claim every _, inbox in result.inboxes { inbox.by_number.is_empty() }
 
+  // The speakers stay in the header's order, which settles ties between turns.
+  claim if (every j in 0..speakers.size { not speakers[..j].has(speakers[j]) }) {
+    result.inboxes.keys() == speakers
+  }
+
   Call { inboxes: Map.of(speakers, speaker => (speaker, Inbox.new())) }
 }
 
