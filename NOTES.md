@@ -20,6 +20,8 @@ None.
 - A backspace that reaches a mark does nothing, since nobody can tell how much text it was aimed at.
   So the words before the mark stay, even if the speaker did erase them.
 - Turns are ordered by when they began, and a tie goes to the speaker who is listed first.
+- A turn begins with the first thing to read that was left standing. If a speaker's clock goes back,
+  their turn is never given an earlier time than their last.
 - Only keys inside a pause decide whether it's answered, so one just before or after it doesn't matter.
   A pause runs across lost keys, from one that arrived to the next, and there's none before the first.
 - A correction stays in the turn that it corrects, even after an answered pause. So does what's typed

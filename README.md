@@ -90,28 +90,56 @@ from 0. A key is one character, `Enter`, `Backspace`, or the `HangUp` that ends 
 
 ## What's proved
 
-These hold from the packets that were read to the turns that are about to be printed:
+**Encoding,** from the keystrokes that were read to the packets that are about to be written:
+
+- Each keystroke is new in the first packet after it, and is repeated in as many more as `--copies`
+  says. A packet holds the keystrokes that are due in it, in order, and no others.
+- Packets are in order of time, and their numbers count up, as the decoder requires.
+
+**Each speaker's text,** from the packets that were read to the turns:
 
 - Each keystroke of which any copy arrived is applied exactly once, in the order of its number.
-- Each run of keystrokes that never arrived has a mark, and so does a missing hang-up. Nothing else
+- Each run of keystrokes that never arrived has one mark, and so does a missing hang-up. Nothing else
   has one.
 - No later keystroke removes a mark, or any of the text before it.
 - A packet changes none of another speaker's keystrokes, and a speaker's text comes from their own
   keystrokes alone.
 - Wherever turns are cut, those under a speaker's name hold all of that text, in order, and nothing
-  else, apart from dropping blanks at its very start. Which characters are blank is only tested.
+  else, apart from dropping blanks at its very start. A mark is never dropped.
 
-Given a pause's two ends and the times of everyone's keys, it counts as answered exactly when the rule
-under "Turns" says so. Finding those pauses and times is only tested.
+**Turns,** over the same stretch:
+
+- Pauses are measured between a speaker's keys that arrived, and one is answered exactly when the rule
+  under "Turns" says so, given the other speakers' keys that arrived.
+- Only the call's speakers have turns. A turn begins only where that section says one can, at the first
+  thing to read, and has its time, unless the speaker's clock had gone back.
+- Turns are in the order that they began, and a tie goes to the speaker who is listed first. No turn
+  runs on past a place where another was due to come in.
+- When people take turns of two keys or more, a second or more apart, their words are in the order that
+  they were typed. This is for calls in which nothing is erased or lost, no clock goes back, and each
+  speaker ends with their only hang-up. Blanks at the start of a reply can stay in the turn before.
+
+**Printing,** from the turns to standard output:
+
+- Each turn is printed under its speaker's name and its time, with its exact spaces and line breaks,
+  apart from blank lines and spaces at the ends of a line. A mark that falls between two turns is
+  repeated.
+- The list of what's missing adds up each speaker's marks, and says "everything" by itself only for a
+  mark that runs from their first keystroke to the end.
+- If `decode` exits with 0 or 1, it has printed one transcript and nothing else.
+
+The proofs cover calls that finish. They don't rule out a crash, such as running out of memory.
 
 ## What's only tested
 
-- Reading timed typing, packing it into packets, and writing and reading the saved call.
-- Where turns are cut, how different speakers' turns are ordered, and printing them. That includes
-  repeating a mark that falls between two turns.
-- That people who take turns of two keys or more, a second or more apart, are printed in the order
-  that they spoke, if nothing is erased or lost. This is tried on generated calls.
-- The two commands together: against a simple model, with packets that are lost, late and repeated,
-  and on a call of a million keystrokes.
+- Which keys and times a line of timed typing stands for. It's only proved that each speaker's
+  keystrokes are numbered from 0 and never go back in time.
+- Which characters are blank, and which count as one character.
+- Writing and reading the saved call, which packets count as damaged, and the exit codes.
+- That there's just one packet for a speaker at a time, and none that's empty.
+- That the commands pass everything from each of the steps above to the next. The whole transcript is
+  compared with a simple model's, to the last space. The generated calls have emoji, accents, escapes,
+  ranges of time, and packets that are lost, late and repeated.
+- A call of a million keystrokes, through the built program.
 
 Names and characters are checked as they're read, so that none can send control codes to a terminal.
