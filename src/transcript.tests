@@ -106,6 +106,8 @@ fn heard_in(steps: [Step]) -> List<Heard> {
 }
 
 test "the whole transcript is a simple model's, to the last space" (steps: List<Step>) {
+  set_time_limit(120s)
+
   // Each start of the call is tried too, since so much depends on what arrived last.
   for size in 0..=steps.size {
     heard = heard_in(steps[..size])
