@@ -425,6 +425,28 @@ test "a correction after an answered pause stays in the turn that it corrects" w
   })
 }
 
+test "a correction stays in its turn, though someone could have come in just before the mistake"
+    with scenarios {
+  with_tool(() => {
+    expect transcript_of([
+      `0-2 Edith: Come at\s`,
+      "5 Edith: 3",
+      `7-9 Ann: See you then\n`,
+      `11-11.5 Edith: \b4`,
+    ]) == "Edith (0:00)\n  Come at 4\n\nAnn (0:07)\n  See you then\n"
+
+    expect transcript_of([
+      "0-2 Edith: cardi",
+      "12 Edith: h",
+      `12.2-13 Ann: ok\n`,
+      `13.1-14 Edith: \bgan`,
+    ]) == "Edith (0:00)\n  cardigan\n\nAnn (0:12)\n  ok\n"
+
+    expect transcript_of([`0-4 Ann: Room\n3`, `6-8 Edith: Thanks\n`, `10-11 Ann: \b4`])
+      == "Ann (0:00)\n  Room\n  4\n\nEdith (0:06)\n  Thanks\n"
+  })
+}
+
 test "text that's lost at an answered pause is marked in both turns" with scenarios {
   with_tool(() => {
     typed = "0-1 Ann: Hi\n2-3 Edith: Yes\n4-6 Ann: Bye\n"
