@@ -105,20 +105,63 @@ fn heard_in(steps: [Step]) -> List<Heard> {
   heard
 }
 
+fn speeches_of(heard: [Heard]) -> List<Speech> {
+  var receiver = Call(heard.map(it => Name(it.name)))
+  for Heard { name, keystrokes } in reverse heard {
+    for keystroke in reverse keystrokes {
+      packet = Packet { speaker: name, sent: 0, copies: [], new: [keystroke] }
+      expect receiver.receive(packet) == :accepted
+    }
+  }
+
+  receiver.speeches()
+}
+
 test "the whole transcript is a simple model's, to the last space" (steps: List<Step>) {
   set_time_limit(120s)
 
   // Each start of the call is tried too, since so much depends on what arrived last.
   for size in 0..=steps.size {
     heard = heard_in(steps[..size])
-    var receiver = Call(heard.map(it => Name(it.name)))
-    for Heard { name, keystrokes } in reverse heard {
-      for keystroke in reverse keystrokes {
-        packet = Packet { speaker: name, sent: 0, copies: [], new: [keystroke] }
-        expect receiver.receive(packet) == :accepted
+    expect write(speeches_of(heard)) == model.transcript(heard)
+  }
+}
+
+// Presses these keys all at once, and hangs up.
+fn end_with(edit heard: Heard, at: Millis, pressed: [Key]) {
+  for key in pressed + [Key.hang_up] {
+    number = (heard.keystrokes.last()?.number else -1) + 1
+    heard.keystrokes.push(Keystroke { number, at, key })
+  }
+}
+
+// This knows nothing of pauses, so it doesn't share a mistake in the rules for them.
+test "erasing the end of a turn and typing it again changes nothing, whoever spoke in between" (
+  steps: List<Step>,
+) {
+  set_time_limit(120s)
+
+  var heard = heard_in(steps)
+  end = heard.flat_map(it => it.keystrokes.map(keystroke => keystroke.at)).max() else 0
+  for edit one in heard { end_with(edit one, end, []) }
+  speeches = speeches_of(heard)
+
+  for index, speech in speeches {
+    turn = turns.arrange(speeches).last_where(it => it.speaker == speech.speaker) else continue
+    var erasing = List<Key>(), retyping = List<Key>()
+
+    // The turn's first character is left, and so are its marks and its finished lines.
+    for symbol in reverse turn.symbols[1..] {
+      :character(character) = symbol else break
+      erasing.push(:backspace)
+      retyping.insert(0, :character(character))
+
+      // A correction can be corrected too.
+      var corrected = copy heard
+      for later in [end + 5000, end + 20_000] {
+        end_with(edit corrected[index], later, erasing + retyping)
+        expect write(speeches_of(corrected)) == write(speeches)
       }
     }
-
-    expect write(receiver.speeches()) == model.transcript(heard)
   }
 }
