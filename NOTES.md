@@ -26,7 +26,9 @@ None.
   A pause runs across lost keys, from one that arrived to the next, and there's none before the first.
 - A correction stays in the turn that it corrects, even after an answered pause. So does what's typed
   straight after it, up to the next place where a turn can come in. A pause between erasing and typing
-  again can be such a place.
+  again can be such a place. If the whole turn was erased, what's typed next has its own time.
+- Where a turn could already come in, after Enter or a long pause, the new text only counts as a
+  correction if it follows the erasing by less than 3 seconds, and more than blanks were erased.
 - If text was lost between an unfinished turn and the speaker's next one, it could belong to either,
   so both show the mark. After Enter, only the next turn does.
 - A speaker of whom nothing arrived has one mark, at 0:00.

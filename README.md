@@ -58,7 +58,7 @@ together, pressed two or more keys in it, and none less than a second from eithe
 
 - Exactly one second is enough. A key at the very moment that the pause begins or ends is in it.
 - Enter and Backspace count as keys, and a hang-up doesn't. Only keys that arrived count, each once.
-- A correction stays in the turn that it corrects.
+- A correction stays in the turn that it corrects, unless that whole turn was erased.
 
 Timing can't always tell a finished turn from a hunt for a key. A quicker or one-key reply can still
 leave turns joined, and a reply during a hunt for a key can split a word.
@@ -114,7 +114,9 @@ from 0. A key is one character, `Enter`, `Backspace`, or the `HangUp` that ends 
 - Only the call's speakers have turns. A turn begins only where that section says one can, at the first
   thing to read, and has its time, unless the speaker's clock had gone back.
 - Turns are in the order that they began, and a tie goes to the speaker who is listed first. No turn
-  runs on past a place where another was due to come in.
+  runs on past a place where another was due to come in, except with a correction.
+- A correction stays in its turn. It only begins a new one if someone else had come in before the
+  erased text was typed. NOTES.md says what counts as a correction, and how far it runs.
 - When people take turns of two keys or more, a second or more apart, their words are in the order that
   they were typed. This is for calls in which nothing is erased or lost, no clock goes back, and each
   speaker ends with their only hang-up. Blanks at the start of a reply can stay in the turn before.

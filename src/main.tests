@@ -447,6 +447,34 @@ test "a correction stays in its turn, though someone could have come in just bef
   })
 }
 
+test "what's typed after erasing is a new turn, if it corrects no turn that's left" with scenarios {
+  with_tool(() => {
+    // The whole turn is erased.
+    expect transcript_of([
+      "0-1 Ann: Hi",
+      `2-3 Edith: When?\n`,
+      "4 Ann: 3",
+      `6-7 Edith: Or 4?\n`,
+      `9 Ann: \b4`,
+    ]) == "Ann (0:00)\n  Hi\n\nEdith (0:02)\n  When?\n  Or 4?\n\nAnn (0:09)\n  4\n"
+
+    // There's an answered pause between erasing and typing again, or only a stray blank is erased.
+    (start, reply) = each((`0-1 Ann: Hi\n3\b`, "4 Ann: 4"), (`0-1 Ann: Hi\n\n`, `4 Ann: \b4`))
+    expect transcript_of(["{start}", `2-3 Edith: When?\n`, "{reply}"])
+      == "Ann (0:00)\n  Hi\n\nEdith (0:02)\n  When?\n\nAnn (0:04)\n  4\n"
+  })
+}
+
+test "a correction has to begin within 3 seconds of the erasing" with scenarios {
+  with_tool(() => {
+    start: List<Text> = ["0 Edith: Hi", `20 Edith: I\b`, `20.5-22 Ann: Tea?\n`]
+    expect transcript_of(start + ["22.999 Edith: !"])
+      == "Edith (0:00)\n  Hi!\n\nAnn (0:20)\n  Tea?\n"
+    expect transcript_of(start + ["23 Edith: Yes"])
+      == "Edith (0:00)\n  Hi\n\nAnn (0:20)\n  Tea?\n\nEdith (0:23)\n  Yes\n"
+  })
+}
+
 test "text that's lost at an answered pause is marked in both turns" with scenarios {
   with_tool(() => {
     typed = "0-1 Ann: Hi\n2-3 Edith: Yes\n4-6 Ann: Bye\n"

@@ -5,18 +5,26 @@ import ./keys { Key, Keystroke }
 // One person's keystrokes of which a copy arrived, in the order that they were typed.
 pub data Heard { name: Text, keystrokes: List<Keystroke> }
 
-// One character, line break or mark that was left standing, and the pause before it.
-data Cell { text: Text, at: Int, idle_ms: Int = 0, was_answered: Bool = false }
+// One character, line break or mark that was left standing, and the pause before it. A correction
+// also has the time of the text that it `replaces`.
+data Cell {
+  text: Text,
+  at: Int,
+  replaces: Int? = none,
+  idle_ms: Int = 0,
+  was_answered: Bool = false,
+}
 
-// `began` is when the speaker began the stretch of text that holds this cell.
-data Placed { began: Int, name: Text, text: Text, is_after_mark: Bool }
+// `began` is when the speaker began the stretch of text that holds this cell, and `first_began` is
+// when they did so before any correction.
+data Placed { began: Int, first_began: Int, name: Text, text: Text, is_after_mark: Bool }
 
 const mark = "[text lost]"
 
 // The whole of what `decode` should print, given the speakers in the header's order.
 pub fn transcript(call: [Heard]) -> Text {
   placed = call.flat_map(heard => place(heard.name, standing(heard, call)))
-  var blocks = placed.sorted_by(it => it.began).chunks_by(it => it.name).map(turn => block(turn))
+  var blocks = in_turns(placed.sorted_by(it => it.began), call).map(turn => block(turn))
   missing = call.map(heard => what_is_missing(heard)).join("")
   if missing != "" {
     blocks.push(
@@ -30,7 +38,7 @@ pub fn transcript(call: [Heard]) -> Text {
 
 fn standing(heard: Heard, call: [Heard]) -> List<Cell> {
   others = call.filter(it => it.name != heard.name).flat_map(it => key_times(it.keystrokes))
-  var cells = List<Cell>(), next = Cell { text: "", at: 0 }
+  var cells = List<Cell>(), next = Cell { text: "", at: 0 }, replaces: Int? = none
   for index, Keystroke { number, at, key } in heard.keystrokes {
     earlier = heard.keystrokes[..index]
     if number > 0 and not earlier.any(it => it.number == number - 1) {
@@ -41,14 +49,25 @@ fn standing(heard: Heard, call: [Heard]) -> List<Cell> {
     if key_times(earlier).last() is some(start) {
       next.idle_ms = max(next.idle_ms, at - start)
       if is_answered(start, at, others) { next.was_answered = true }
+      if key != :backspace and (is_answered(start, at, others) or at - start >= 3000) {
+        replaces = none
+      }
     }
 
     if key != :backspace {
-      cells.push(Cell { ..next, text: text_of(key), at })
+      cells.push(Cell {
+        ..next,
+        text: text_of(key),
+        at,
+        replaces: if key == :enter { none } else { replaces },
+      })
+
       next = Cell { text: "", at: 0 }
+      if key == :enter or not is_space(text_of(key)) { replaces = none }
     } else if cells.last() is some(cell) and cell.text != mark {
       next = copy cell
       cells.truncate(cells.size - 1)
+      if not is_space(next.text) or cells.last()?.text == mark { replaces = first_typed(next) }
     }
   }
 
@@ -56,6 +75,8 @@ fn standing(heard: Heard, call: [Heard]) -> List<Cell> {
   if last?.key != :hang_up { cells.push(Cell { text: mark, at: last?.at else 0 }) }
   cells
 }
+
+fn first_typed(cell: Cell) -> Int { min(cell.at, cell.replaces else cell.at) }
 
 fn key_times(keystrokes: [Keystroke]) -> List<Int> {
   keystrokes.filter(it => it.key != :hang_up).map(it => it.at)
@@ -74,7 +95,7 @@ fn is_space(text: Str) -> Bool { text.chars.all(c => c.is_space()) }
 
 // A stretch begins with the first thing to read after a place where another speaker can come in.
 fn place(name: Str, cells: [Cell]) -> List<Placed> {
-  var placed = List<Placed>(), is_open = true
+  var placed = List<Placed>(), is_open = true, first_began = 0
   for index, cell in cells {
     before = cells.get(index - 1)?.text else ""
     is_between_words =
@@ -84,16 +105,46 @@ fn place(name: Str, cells: [Cell]) -> List<Placed> {
 
     var began = placed.last()?.began
     if is_open and (before == mark or not is_space(cell.text)) {
+      first_began = max(began else 0, first_typed(cell))
       began = max(began else 0, cell.at)
       is_open = false
     }
 
     if began is some(at) {
-      placed.push(Placed { began: at, name, text: cell.text, is_after_mark: before == mark })
+      placed.push(Placed {
+        began: at,
+        first_began,
+        name,
+        text: cell.text,
+        is_after_mark: before == mark,
+      })
     }
   }
 
   placed
+}
+
+// A cell goes in its speaker's last turn, unless another had begun before the cell's stretch first
+// did.
+fn in_turns(placed: [Placed], call: [Heard]) -> List<List<Placed>> {
+  var turns = List<List<Placed>>()
+  for cell in placed {
+    last = turns.find_last_where(turn => turn[0].name == cell.name)
+    if last is some(own)
+        and turns[own + 1..].all(
+          turn => (turn[0].began, listed(turn[0], call)) > (cell.first_began, listed(cell, call))
+        ) {
+      turns[own].push(cell)
+    } else {
+      turns.push([cell])
+    }
+  }
+
+  turns
+}
+
+fn listed(cell: Placed, call: [Heard]) -> Int {
+  call.find_where(it => it.name == cell.name) else panic("every cell is a speaker's")
 }
 
 fn block(turn: [Placed]) -> Text {

@@ -13,7 +13,7 @@ pub proof fn replies_are_in_order(call: Call, i: Size, a: Size, j: Size, b: Size
   spec printed = turns.arrange(speeches)
 
   require i < j < printed.size, a < printed[i].symbols.size, b < printed[j].symbols.size
-  require not turns.is_blank(printed[i].symbols[a])
+  require not screen.is_blank(printed[i].symbols[a])
 
   claim when_typed(call, printed[i], a) is some(earlier)
     and when_typed(call, printed[j], b) is some(later)

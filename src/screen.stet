@@ -1,5 +1,9 @@
 // Applies one speaker's keystrokes, to give the text that they left standing.
+import unicode
 import ./keys { Character, Key, Keystroke, Millis }
+
+// What's typed this long after erasing is new text, and not a correction.
+const correction_ends_after_ms = 3000
 
 // Keystrokes of which no copy arrived: those from the number `first` up to, but not including,
 // `end`. If `end` is none, it's all the rest of the speaker's typing.
@@ -13,8 +17,9 @@ pub type Symbol = character(Character) | line_break | mark(Gap)
 // How long a speaker was idle, and whether others answered in the meantime.
 pub data Pause { ms: Int = 0, is_answered: Bool = false }
 
-// `pause` is what came before the speaker typed at this place in the text.
-pub data Piece { symbol: Symbol, at: Millis, pause: Pause }
+// `pause` is what came before the speaker typed at this place in the text. If the piece begins a
+// correction, `first_at` is when the text that it replaces was typed, and otherwise it's `at`.
+pub data Piece { symbol: Symbol, at: Millis, first_at: Millis, pause: Pause } where first_at <= at
 
 // `is_answered` is asked about each pause, with the times of the keys at its start and its end.
 pub fn replay(events: [Event], is_answered: fn(Millis, Millis) -> Bool) -> List<Piece> {
@@ -22,35 +27,51 @@ pub fn replay(events: [Event], is_answered: fn(Millis, Millis) -> Bool) -> List<
   claim result == replayed(events, is_answered).pieces
 
   var pieces = List<Piece>(), last_key_at: Millis? = none, pause = Pause {}
+  var erased_at: Millis? = none  // When the text that's being corrected was typed.
   for index, event in events {
     invariant pieces.map(piece => piece.symbol) == left_standing(events[..index])
     invariant pieces == replayed(events[..index], is_answered).pieces
     invariant pause == replayed(events[..index], is_answered).pause
+    invariant erased_at == replayed(events[..index], is_answered).erased_at
     invariant last_key_at == last_key_time(events[..index])
 
     match event {
-      :gap(gap, at) => pieces.push(Piece { symbol: :mark(gap), at, pause: Pause {} })
+      :gap(gap, at) => pieces.push(Piece { symbol: :mark(gap), at, first_at: at, pause: Pause {} })
       :keystroke(Keystroke { at, key, .. }) => {
+        var waited = Pause {}
         if key.is_pressed() {
           if last_key_at is some(start) {
-            pause.ms = max(pause.ms, at - start)
-            if is_answered(start, at) { pause.is_answered = true }
+            waited = Pause { ms: at - start, is_answered: is_answered(start, at) }
           }
 
           last_key_at = at
         }
 
+        pause.ms = max(pause.ms, waited.ms)
+        if waited.is_answered { pause.is_answered = true }
+
         match key {
           :character(character) => {
-            pieces.push(Piece { symbol: :character(character), at, pause })
+            symbol = Symbol.character(character)
+            if waited.is_answered or waited.ms >= correction_ends_after_ms { erased_at = none }
+            pieces.push(Piece { symbol, at, first_at: min(erased_at else at, at), pause })
             pause = Pause {}
+            if not is_blank(symbol) { erased_at = none }
           }
           :enter => {
-            pieces.push(Piece { symbol: :line_break, at, pause })
+            pieces.push(Piece { symbol: :line_break, at, first_at: at, pause })
             pause = Pause {}
+            erased_at = none
           }
-          // A correction takes over the pause of what it replaces, and so stays in the same turn.
-          :backspace => if erase_last(edit pieces) is some(erased) { pause = erased.pause }
+          // A correction takes over the pause and the first time of what it replaces, and so stays
+          // in the same turn. Erasing a stray blank corrects nothing, though a blank after a mark
+          // can begin a turn.
+          :backspace => if erase_last(edit pieces) is some(erased) {
+            pause = erased.pause
+            if not is_blank(erased.symbol) or pieces.last()?.symbol is some(:mark(_)) {
+              erased_at = erased.first_at
+            }
+          }
           :hang_up => {}
         }
       }
@@ -63,6 +84,17 @@ pub fn replay(events: [Event], is_answered: fn(Millis, Millis) -> Bool) -> List<
 // Returns the piece that was erased. A backspace stops at a mark, since it was aimed at lost text.
 fn erase_last(edit pieces: List<Piece>) -> Piece? {
   if (try pieces.last()).symbol is :mark(_) { none } else { pieces.pop() }
+}
+
+pub fn is_blank(symbol: Symbol) -> Bool {
+  // The claims about turns let blanks be dropped, so a mark must never be one.
+  claim if symbol is :mark(_) { not result }
+
+  match symbol {
+    :character(character) => unicode.trim(character).is_empty()
+    :line_break => true
+    :mark(_) => false
+  }
 }
 
 // The text that these events leave, with each one applied once and in order.
@@ -83,44 +115,59 @@ spec fn after_event(text: [Symbol], event: Event) -> [Symbol] {
   }
 }
 
-// The text so far, and the pause that the next piece will have, unless a longer one comes first.
-pub spec data Progress { pieces: List<Piece>, pause: Pause }
+// The text so far, and what the next piece will take over, unless a longer pause comes first.
+pub spec data Progress { pieces: List<Piece>, pause: Pause, erased_at: Millis? }
 
 // The same text with its times. Each piece has that of its key, and the pause before it.
 pub spec fn replayed(events: [Event], is_answered: fn(Millis, Millis) -> Bool) -> Progress {
-  event = events.last() else return Progress { pieces: [], pause: Pause {} }
+  event = events.last() else return Progress { pieces: [], pause: Pause {}, erased_at: none }
   earlier = events[..events.size - 1]
   was = replayed(earlier, is_answered)
   match event {
     :gap(gap, at) => Progress {
       ..was,
-      pieces: was.pieces + [Piece { symbol: :mark(gap), at, pause: Pause {} }],
+      pieces: was.pieces + [Piece { symbol: :mark(gap), at, first_at: at, pause: Pause {} }],
     }
     :keystroke(Keystroke { at, key, .. }) => match last_key_time(earlier) {
-      some(start) if key is not :hang_up => after_key(was.pieces, key, at, Pause {
-        ms: max(was.pause.ms, at - start),
-        is_answered: was.pause.is_answered or is_answered(start, at),
-      })
-      else => after_key(was.pieces, key, at, was.pause)
+      some(start) if key is not :hang_up =>
+        after_key(was, key, at, Pause { ms: at - start, is_answered: is_answered(start, at) })
+      else => after_key(was, key, at, Pause {})
     }
   }
 }
 
-spec fn after_key(pieces: [Piece], key: Key, at: Millis, pause: Pause) -> Progress {
+spec fn after_key(was: Progress, key: Key, at: Millis, waited: Pause) -> Progress {
+  pieces = was.pieces
+  pause = Pause {
+    ms: max(was.pause.ms, waited.ms),
+    is_answered: was.pause.is_answered or waited.is_answered,
+  }
+
   match key {
-    :character(character) => Progress {
-      pieces: pieces + [Piece { symbol: :character(character), at, pause }],
-      pause: Pause {},
+    :character(character) => {
+      symbol = Symbol.character(character)
+      erased_at = if waited.is_answered or waited.ms >= 3000 { none } else { was.erased_at }
+      Progress {
+        pieces: pieces + [Piece { symbol, at, first_at: min(erased_at else at, at), pause }],
+        pause: Pause {},
+        erased_at: if is_blank(symbol) { erased_at } else { none },
+      }
     }
     :enter => Progress {
-      pieces: pieces + [Piece { symbol: :line_break, at, pause }],
+      pieces: pieces + [Piece { symbol: :line_break, at, first_at: at, pause }],
       pause: Pause {},
+      erased_at: none,
     }
-    :backspace if pieces.last() is some(erased) and erased.symbol is not :mark(_) => Progress {
-      pieces: pieces[..pieces.size - 1],
-      pause: erased.pause,
+    :backspace if pieces.last() is some(erased) and erased.symbol is not :mark(_) => {
+      is_stray =
+        is_blank(erased.symbol) and pieces.get(pieces.size - 2)?.symbol is not some(:mark(_))
+      Progress {
+        pieces: pieces[..pieces.size - 1],
+        pause: erased.pause,
+        erased_at: if is_stray { was.erased_at } else { erased.first_at },
+      }
     }
-    :backspace | :hang_up => Progress { pieces, pause }
+    :backspace | :hang_up => Progress { ..was, pause }
   }
 }
 

@@ -6,12 +6,17 @@ import ./screen { Gap, Pause, Piece }
 
 fn typed(at: Millis, text: Str) -> List<Piece> {
   text.char_list().map(c => {
-    Piece { symbol: if c == '\n' { :line_break } else { :character("{c}") }, at, pause: Pause {} }
+    Piece {
+      symbol: if c == '\n' { :line_break } else { :character("{c}") },
+      at,
+      first_at: at,
+      pause: Pause {},
+    }
   })
 }
 
 fn lost(at: Millis, first: Int, end: Int?) -> List<Piece> {
-  [Piece { symbol: :mark(Gap { first, end }), at, pause: Pause {} }]
+  [Piece { symbol: :mark(Gap { first, end }), at, first_at: at, pause: Pause {} }]
 }
 
 test "each turn has a heading, and its lines are indented under it" {
@@ -53,7 +58,16 @@ test "marks are explained at the end" {
 }
 
 test "a turn that follows a mark repeats it" {
-  turn = Turn { speaker: "Ann", at: 0, position: 0, follows_mark: true, symbols: [:character("a")] }
+  turn = Turn {
+    speaker: "Ann",
+    rank: 0,
+    at: 0,
+    due: 0,
+    position: 0,
+    follows_mark: true,
+    symbols: [:character("a")],
+  }
+
   expect write_turn(turn) == "Ann (0:00)\n  [text lost]a\n"
 }
 

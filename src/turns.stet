@@ -2,12 +2,12 @@
 // letter.
 //
 // Each text is cut into passages, wherever another speaker could fairly come in. The passages are
-// ordered by when they began, and a speaker's neighboring ones join up again into a turn.
+// ordered by when they began, and a speaker's neighboring ones join up again into a turn. A passage
+// that was retyped joins the turn that held what it replaces, unless that whole turn was erased.
 part proofs/turns, proofs/reading_order
 
-import unicode
 import ./keys { Millis, Name }
-import ./screen { Piece, Symbol }
+import ./screen { Piece, Symbol, is_blank }
 
 // Slow typists hunt for keys, so if nobody answers, it takes a longer pause to cut a word than to
 // cut between two.
@@ -19,7 +19,9 @@ pub data Speech { speaker: Name, pieces: List<Piece> }
 
 pub data Turn {
   speaker: Name,
+  rank: Size,  // Where the speaker is listed, which settles ties.
   at: Millis,
+  due: Millis,  // If it begins with a correction, when the erased text began. Otherwise it's `at`.
   position: Size,  // Where it begins in the speaker's text, which the proofs order it by.
 
   // The speaker's previous turn ended with a mark and a pause, so the lost text may belong to
@@ -35,13 +37,17 @@ pub fn arrange(speeches: [Speech]) -> List<Turn> {
   claim every speech in speeches { said_by(result, speech.speaker) == readable(speech.pieces) }
 
   // Nobody else has a turn.
-  claim every turn in result { speeches.any(speech => speech.speaker == turn.speaker) }
+  claim every turn in result { speeches.get(turn.rank)?.speaker == turn.speaker }
 
   // A turn begins where one can, and has the time at which it began.
   claim every turn in result { is_excerpt(turn, pieces_of(speeches, turn.speaker)) }
 
   // Turns are in the order that they began, and nobody has two in a row.
   claim every i in 1..result.size { comes_next(result[i - 1], result[i], speeches) }
+
+  // A correction never leaves its turn. A speaker only has a new one if someone else had come in
+  // by the time that its text was first typed.
+  claim is_only_cut_by_others(result)
 
   join(in_time_order(all_passages(speeches), proof_only(speeches)), proof_only(speeches))
 }
@@ -62,7 +68,7 @@ fn all_passages(speeches: [Speech]) -> List<Turn> {
     invariant every passage in all { rank(speeches, passage.speaker) < index }
     invariant are_passages(all, speeches) and is_in_listed_order(all, speeches)
 
-    own = passages(speech)
+    own = passages(speech, index)
     prove every passage in all { passage.speaker != speech.speaker }
 
     prove rank(speeches, speech.speaker) == index
@@ -101,8 +107,10 @@ fn join(ordered: [Turn], speeches: ProofOnly<[Speech]>) -> List<Turn> {
   claim every turn in result { is_excerpt(turn, pieces_of(speeches, turn.speaker)) }
   claim every i in 1..result.size { comes_next(result[i - 1], result[i], speeches) }
   claim every speaker: Name { said_by(result, speaker) == said_by(ordered, speaker) }
+  claim every turn in result { turn.rank == rank(speeches, turn.speaker) }
+  claim is_only_cut_by_others(result)
 
-  var turns = List<Turn>()
+  var turns = List<Turn>(), latest = Map<Name, Size>()
   for index, passage in ordered {
     invariant every speaker: Name {
       said_by(turns, speaker) == said_by(ordered[..index], speaker)
@@ -110,16 +118,34 @@ fn join(ordered: [Turn], speeches: ProofOnly<[Speech]>) -> List<Turn> {
 
     invariant every turn in turns { is_excerpt(turn, pieces_of(speeches, turn.speaker)) }
     invariant every i in 1..turns.size { comes_next(turns[i - 1], turns[i], speeches) }
-    invariant (turns.size == 0) == (index == 0)
-    invariant if turns.last() is some(turn) {
-      last = ordered[index - 1]
-      turn.speaker == last.speaker and end_of(turn) == end_of(last) and turn.at <= last.at
+    invariant every turn in turns { turn.rank == rank(speeches, turn.speaker) }
+    invariant is_in_order(turns) and is_only_cut_by_others(turns)
+    invariant has_latest(latest, turns)
+    invariant every speaker: Name {
+      match latest.get(speaker) {
+        some(own) => turns_by(ordered[..index], speaker).last() is some(last)
+          and end_of(last) == end_of(turns[own])
+        none => turns_by(ordered[..index], speaker).size == 0
+      }
     }
 
-    proof neighbors_touch(ordered, index)
-    if edit turns.last() is some(turn) and turn.speaker == passage.speaker {
-      turn.symbols.extend(passage.symbols)
+    invariant every turn in turns {
+      index > 0
+        and not is_before(ordered[index - 1].at, ordered[index - 1].rank, turn.at, turn.rank)
+    }
+
+    proof follows_own(ordered, index)
+    if latest.get(passage.speaker) is some(own)
+        and not (turns.get(own + 1) is some(next) and has_come_in(next, passage)) {
+      spec before = turns
+      turns[own].symbols.extend(passage.symbols)
+      prove every speaker: Name {
+        said_by(turns, speaker) == said_by(before, speaker) + said_by([passage], speaker)
+      } by {
+        last_turn_grows(before, turns, own, passage, speaker)
+      }
     } else {
+      latest[passage.speaker] = turns.size
       turns.push(passage)
     }
   }
@@ -127,8 +153,13 @@ fn join(ordered: [Turn], speeches: ProofOnly<[Speech]>) -> List<Turn> {
   turns
 }
 
-fn passages(speech: Speech) -> List<Turn> {
-  claim every passage in result { passage.speaker == speech.speaker }
+// Whether another speaker's turn had begun by the time that this passage was due.
+fn has_come_in(other: Turn, passage: Turn) -> Bool {
+  other.at < passage.due or (other.at == passage.due and other.rank < passage.rank)
+}
+
+fn passages(speech: Speech, listed: Size) -> List<Turn> {
+  claim every passage in result { passage.speaker == speech.speaker and passage.rank == listed }
   claim is_in_own_order(result)
   claim result.flat_map(passage => passage.symbols) == readable(speech.pieces)
   claim is_gapless(result) and every passage in result { is_passage(passage, speech.pieces) }
@@ -136,7 +167,10 @@ fn passages(speech: Speech) -> List<Turn> {
   var cut = List<Turn>(), may_cut = true, at: Millis = 0
   for index, piece in speech.pieces {
     invariant every passage in cut {
-      passage.speaker == speech.speaker and passage.at <= at and passage.position < index
+      passage.speaker == speech.speaker
+        and passage.rank == listed
+        and passage.at <= at
+        and passage.position < index
     }
 
     invariant is_in_own_order(cut)
@@ -159,8 +193,19 @@ fn passages(speech: Speech) -> List<Turn> {
 
     // Stray spaces and Enters wait for something to read, or they'd make a turn that looks empty.
     if may_cut and (follows_mark or not is_blank(piece.symbol)) {
-      at = max(at, piece.at)  // Even if a sender's clock went back, its words stay in order.
-      cut.push(Turn { speaker: speech.speaker, at, position: index, follows_mark, symbols: [] })
+      // Even if a sender's clock went back, its words stay in order.
+      due = max(at, piece.first_at)
+      at = max(at, piece.at)
+      cut.push(Turn {
+        speaker: speech.speaker,
+        rank: listed,
+        at,
+        due,
+        position: index,
+        follows_mark,
+        symbols: [],
+      })
+
       may_cut = false
     }
 
@@ -181,17 +226,6 @@ fn is_break(previous: Symbol, next: Piece) -> Bool {
 fn ends_word(symbol: Symbol) -> Bool {
   :character(character) = symbol else return true
   is_blank(symbol) or [".", "?", "!", "。", "？", "！"].has(character)
-}
-
-pub fn is_blank(symbol: Symbol) -> Bool {
-  // The claims about turns let blanks be dropped, so a mark must never be one.
-  claim if symbol is :mark(_) { not result }
-
-  match symbol {
-    :character(character) => unicode.trim(character).is_empty()
-    :line_break => true
-    :mark(_) => false
-  }
 }
 
 // Where another speaker's turn can come in, in README.md's words.
@@ -236,6 +270,19 @@ spec fn began(pieces: [Piece], i: Int) -> Int {
   if begins_passage(pieces, i) { max(began(pieces, i - 1), piece.at) } else { began(pieces, i - 1) }
 }
 
+// When that passage first began, before any correction.
+spec fn first_began(pieces: [Piece], i: Int) -> Int {
+  decreases i + 1
+  claim result <= began(pieces, i)
+
+  piece = pieces.get(i) else return 0
+  if begins_passage(pieces, i) {
+    max(began(pieces, i - 1), piece.first_at)
+  } else {
+    first_began(pieces, i - 1)
+  }
+}
+
 // Where a speaker is listed. Anyone else comes after them all, and has no pieces.
 spec fn rank(speeches: [Speech], speaker: Name) -> Int {
   speeches.find_where(speech => speech.speaker == speaker) else speeches.size
@@ -253,17 +300,31 @@ spec fn is_excerpt(turn: Turn, pieces: [Piece]) -> Bool {
     and (every i, symbol in turn.symbols { symbol == pieces[turn.position + i].symbol })
     and begins_passage(pieces, turn.position)
     and turn.at == began(pieces, turn.position)
+    and turn.due == first_began(pieces, turn.position)
     and turn.follows_mark == is_after_mark(pieces, turn.position)
 }
 
-// Even the last passage of the earlier turn began first, so no turn runs past a place where another
-// was due. A tie goes to the speaker who is listed first.
+// Even the last passage of the earlier turn first began before the later turn, so no turn runs past
+// a place where another was due.
 spec fn comes_next(earlier: Turn, later: Turn, speeches: [Speech]) -> Bool {
-  last_began = began(pieces_of(speeches, earlier.speaker), end_of(earlier) - 1)
-  wins_tie = rank(speeches, earlier.speaker) < rank(speeches, later.speaker)
+  last_due = first_began(pieces_of(speeches, earlier.speaker), end_of(earlier) - 1)
   earlier.speaker != later.speaker
-    and earlier.at <= last_began
-    and (last_began < later.at or (last_began == later.at and wins_tie))
+    and is_before(earlier.at, earlier.rank, later.at, later.rank)
+    and is_before(last_due, earlier.rank, later.at, later.rank)
+}
+
+spec fn is_only_cut_by_others(turns: [Turn]) -> Bool {
+  every j in 0..turns.size {
+    every i in 0..j {
+      turns[i].speaker != turns[j].speaker
+        or is_before(turns[i + 1].at, turns[i + 1].rank, turns[j].due, turns[j].rank)
+    }
+  }
+}
+
+// A tie goes to the speaker who is listed first.
+spec fn is_before(at: Int, listed: Int, other_at: Int, other_listed: Int) -> Bool {
+  at < other_at or (at == other_at and listed < other_listed)
 }
 
 spec fn turns_by(turns: [Turn], speaker: Name) -> [Turn] {

@@ -7,10 +7,15 @@ fn speech(speaker: Name, script: Str) -> Speech {
     at = second * 1000
     match c {
       '_' => {}
-      '#' => pieces.push(Piece { symbol: :mark(Gap { first: 0, end: 1 }), at, pause: Pause {} })
+      '#' => pieces.push(Piece {
+        symbol: :mark(Gap { first: 0, end: 1 }),
+        at,
+        first_at: at,
+        pause: Pause {},
+      })
       else => {
         symbol: Symbol = if c == '/' { :line_break } else { :character("{c}") }
-        pieces.push(Piece { symbol, at, pause: Pause { ms: at - last_at } })
+        pieces.push(Piece { symbol, at, first_at: at, pause: Pause { ms: at - last_at } })
         last_at = at
       }
     }
@@ -91,6 +96,6 @@ test "a mark between two turns touches both, unless the first was finished" {
 
 test "words stay in order if a clock goes back" {
   var ann = speech("A", "__a/b")
-  ann.pieces[2].at = 0
+  ann.pieces[2] = Piece { ..ann.pieces[2], at: 0, first_at: 0 }
   expect arrange([ann]).map(turn => outline(turn)) == ["A:a/b"]
 }

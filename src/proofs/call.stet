@@ -24,6 +24,7 @@ spec fn mirrors(pieces: [Piece], inbox: Inbox, others: [Millis]) -> Bool {
   every number, piece in pieces {
     inbox.by_number.get(number) is some(keystroke)
       and piece.at == keystroke.at
+      and piece.first_at == keystroke.at
       and is_typed_by(piece.symbol, keystroke.key)
       and (number == 0
         or piece.pause.is_answered == pauses.is_answer(others, pieces[number - 1].at, piece.at))
@@ -36,7 +37,7 @@ proof fn speech_is_as_typed(call: Call, speeches: [Speech], speaker: Name) {
 
   spec pieces = turns.pieces_of(speeches, speaker)
   claim mirrors(pieces, call.inboxes[speaker], times_of_others(call.inboxes, speaker))
-  claim turns.never_goes_back(pieces)
+  claim turns.never_goes_back(pieces) and turns.is_uncorrected(pieces)
 
   inbox = call.inboxes[speaker]
   others = times_of_others(call.inboxes, speaker)
@@ -71,6 +72,7 @@ proof fn replayed_as_typed(inbox: Inbox, events: [screen.Event], others: [Millis
 
   spec progress = screen.replayed(events, (start, end) => pauses.is_answer(others, start, end))
   claim progress.pieces.size == events.size and not progress.pause.is_answered
+  claim progress.erased_at is none
   claim mirrors(progress.pieces, inbox, others)
 
   if events.size > 0 { replayed_as_typed(inbox, events[..events.size - 1], others) }

@@ -8,6 +8,10 @@ pub spec fn is_orderly(pieces: [Piece], other: [Piece]) -> Bool {
   }
 }
 
+pub spec fn is_uncorrected(pieces: [Piece]) -> Bool {
+  every piece in pieces { piece.first_at == piece.at }
+}
+
 pub spec fn never_goes_back(pieces: [Piece]) -> Bool {
   every j in 0..pieces.size {
     every i in 0..j { pieces[i].at <= pieces[j].at }
@@ -26,7 +30,7 @@ pub proof fn printed_as_typed(speeches: [Speech], i: Size, a: Size, j: Size, b: 
   spec first = pieces_of(speeches, turns[i].speaker)
   spec second = pieces_of(speeches, turns[j].speaker)
 
-  require never_goes_back(second)
+  require is_uncorrected(first), never_goes_back(second)
   require turns[i].speaker == turns[j].speaker or is_orderly(first, second)
 
   claim first[turns[i].position + a].at <= second[turns[j].position + b].at
@@ -34,6 +38,7 @@ pub proof fn printed_as_typed(speeches: [Speech], i: Size, a: Size, j: Size, b: 
   earlier = turns[i].position + a
   later = turns[j].position + b
   order_carries(turns, speeches, i, j)
+  began_once(first, end_of(turns[i]) - 1)
   began_ascends(first, earlier, end_of(turns[i]) - 1)
   began_ascends(second, turns[j].position, later)
   if turns[i].speaker == turns[j].speaker {
@@ -49,12 +54,17 @@ proof fn order_carries(turns: [Turn], speeches: [Speech], i: Size, j: Size) {
   require every k in 1..turns.size { comes_next(turns[k - 1], turns[k], speeches) }
   require i < j < turns.size
 
-  spec last_began = began(pieces_of(speeches, turns[i].speaker), end_of(turns[i]) - 1)
-  claim last_began < turns[j].at
-    or (last_began == turns[j].at
-      and rank(speeches, turns[i].speaker) < rank(speeches, turns[j].speaker))
+  spec last_due = first_began(pieces_of(speeches, turns[i].speaker), end_of(turns[i]) - 1)
+  claim is_before(last_due, turns[i].rank, turns[j].at, turns[j].rank)
 
   if j > i + 1 { order_carries(turns, speeches, i, j - 1) }
+}
+
+proof fn began_once(pieces: [Piece], i: Size) {
+  require is_uncorrected(pieces)
+  claim first_began(pieces, i) == began(pieces, i)
+
+  if i > 0 { began_once(pieces, i - 1) }
 }
 
 proof fn began_ascends(pieces: [Piece], i: Size, j: Size) {

@@ -32,7 +32,9 @@ proof fn own_turns_ascend(turns: [Turn], speaker: Name) {
 }
 
 spec fn is_passage(turn: Turn, pieces: [Piece]) -> Bool {
-  is_excerpt(turn, pieces) and began(pieces, end_of(turn) - 1) == turn.at
+  is_excerpt(turn, pieces)
+    and began(pieces, end_of(turn) - 1) == turn.at
+    and first_began(pieces, end_of(turn) - 1) == turn.due
 }
 
 spec fn is_gapless(turns: [Turn]) -> Bool {
@@ -40,8 +42,10 @@ spec fn is_gapless(turns: [Turn]) -> Bool {
 }
 
 spec fn are_passages(turns: [Turn], speeches: [Speech]) -> Bool {
-  (every turn in turns { is_passage(turn, pieces_of(speeches, turn.speaker)) })
-    and every speaker: Name { is_gapless(turns_by(turns, speaker)) }
+  (every turn in turns {
+    is_passage(turn, pieces_of(speeches, turn.speaker))
+      and turn.rank == rank(speeches, turn.speaker)
+  }) and every speaker: Name { is_gapless(turns_by(turns, speaker)) }
 }
 
 spec fn is_in_listed_order(turns: [Turn], speeches: [Speech]) -> Bool {
@@ -60,9 +64,42 @@ spec fn is_in_time_order(turns: [Turn], speeches: [Speech]) -> Bool {
   }
 }
 
-proof fn neighbors_touch(turns: [Turn], i: Size) {
-  require i < turns.size, is_gapless(turns_by(turns, turns[i].speaker))
-  claim if i > 0 and turns[i - 1].speaker == turns[i].speaker {
-    turns[i].position == end_of(turns[i - 1])
+spec fn is_in_order(turns: [Turn]) -> Bool {
+  every j in 0..turns.size {
+    every i in 0..j {
+      not is_before(turns[j].at, turns[j].rank, turns[i].at, turns[i].rank)
+    }
   }
+}
+
+// `latest` has the index of each speaker's last turn.
+spec fn has_latest(latest: Map<Name, Size>, turns: [Turn]) -> Bool {
+  (every speaker, own in latest { own < turns.size and turns[own].speaker == speaker })
+    and every i, turn in turns { latest.get(turn.speaker) is some(own) and i <= own }
+}
+
+proof fn follows_own(turns: [Turn], i: Size) {
+  require i < turns.size, is_gapless(turns_by(turns, turns[i].speaker))
+  claim if turns_by(turns[..i], turns[i].speaker).last() is some(last) {
+    turns[i].position == end_of(last)
+  }
+}
+
+proof fn last_turn_grows(before: [Turn], after: [Turn], own: Size, passage: Turn, speaker: Name) {
+  require own < before.size, after.size == before.size
+  require every i, turn in before { i == own or after[i] == turn }
+  require every i, turn in before { i <= own or turn.speaker != passage.speaker }
+  require before[own].speaker == passage.speaker, after[own].speaker == passage.speaker
+  require after[own].symbols == before[own].symbols + passage.symbols
+  claim said_by(after, speaker) == said_by(before, speaker) + said_by([passage], speaker)
+
+  size = before.size - 1
+  if own < size {
+    last_turn_grows(before[..size], after[..size], own, passage, speaker)
+  } else {
+    prove after[..size] == before[..size]
+  }
+
+  prove before == before[..size] + [before[size]]
+  prove after == after[..size] + [after[size]]
 }
