@@ -1,7 +1,24 @@
 # Notes
 
 ## Open questions
-None.
+- **Should a file with two calls in it be refused?** A second header is reported as a damaged packet,
+  and the packets after it are taken for more of the first call. If Ann says "Hello" in one and "Do not
+  take the pills" in the other, the transcript has "Hello" and "take the pills", with no mark. It exits
+  with 1. Refusing would be safer, but two recordings of one call could no longer be joined to fill
+  each other's gaps.
+- **Should packets have a checksum?** Damage that leaves a packet readable can break rules 1 to 3.
+  Change one copy's number from 0 to 90, and "Hello" becomes "Hello[text lost]H[text lost]", with exit
+  code 0. A wrong letter in the first copy beats two good copies, though that's reported. A checksum
+  would make these ordinary losses, but it changes the saved call's format.
+- **Should a damaged header lose the whole call?** One wrong byte in it can get the call refused, or
+  all of a speaker's packets left out. Each packet names its speaker, so the text could be recovered,
+  but a speaker of whom nothing arrived would get no mark.
+- **Should an answer that begins by erasing count as a correction?** Edith types "Hello", Enter and
+  "I". Ann asks "Any pain?", and Edith erases the "I" and types "Yes". That's printed above the
+  question, since it looks just like a correction. Printing it below would move real corrections too.
+- **Should the transcript show that answered text was erased?** Ann asks "Monday?", Edith says "Yes",
+  and Ann erases her line and types "Friday?". Nothing shows what Edith agreed to. The alternative is
+  a second kind of mark.
 
 ## Rules that must always hold
 1. Nothing that I typed once appears twice, however many copies of it arrive, and in whatever order.
@@ -15,13 +32,17 @@ None.
    reply is printed after what it answers and before what follows.
 
 ## Other rules
-- A backspace erases one character as a person sees it, such as a whole emoji. It can go back past
-  Enter into the speaker's earlier turns, and erased text is gone even if someone had answered it.
+- A backspace erases one character as a person sees it, such as a whole emoji. An accent or a skin tone
+  that was sent as a key of its own takes a backspace of its own.
+- A backspace can go back past Enter into the speaker's earlier turns, and erased text is gone even if
+  someone had answered it.
 - A backspace that reaches a mark does nothing, since nobody can tell how much text it was aimed at.
   So the words before the mark stay, even if the speaker did erase them.
 - Turns are ordered by when they began, and a tie goes to the speaker who is listed first.
 - A turn begins with the first thing to read that was left standing. If a speaker's clock goes back,
   their turn is never given an earlier time than their last.
+- A pause is between words if it's next to a blank, or follows a mark, a full stop (even the one in
+  "2.5"), a question mark or an exclamation mark.
 - Only keys inside a pause decide whether it's answered, so one just before or after it doesn't matter.
   A pause runs across lost keys, from one that arrived to the next, and there's none before the first.
 - A correction stays in the turn that it corrects, even after an answered pause. So does what's typed

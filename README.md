@@ -88,6 +88,9 @@ The first line lists the speakers, and the packets follow in any order. Times ar
 packets go out every 300 while there's something to send. Each speaker numbers their keystrokes
 from 0. A key is one character, `Enter`, `Backspace`, or the `HangUp` that ends a speaker's typing.
 
+Keep each call in a file of its own. If a second one follows it, the two are mixed up, and words can
+go missing with no mark.
+
 ## What's proved
 
 **Encoding,** from the keystrokes that were read to the packets that are about to be written:
@@ -130,7 +133,8 @@ from 0. A key is one character, `Enter`, `Backspace`, or the `HangUp` that ends 
   mark that runs from their first keystroke to the end.
 - If `decode` exits with 0 or 1, it has printed one transcript and nothing else.
 
-The proofs cover calls that finish. They don't rule out a crash, such as running out of memory.
+The proofs cover calls that finish. They don't rule out a crash, such as running out of memory. They
+also take each packet that was read at its word, so a damaged number can still repeat a letter.
 
 ## What's only tested
 
