@@ -465,6 +465,70 @@ test "what's typed after erasing is a new turn, if it corrects no turn that's le
   })
 }
 
+test "an answer is printed below its question, though it begins by erasing a false start"
+    with scenarios {
+  with_tool(() => {
+    // The second has one backspace too many, which erases the Enter.
+    answer = each(`11-13 Edith: \bNo\n`, `10.5-12.5 Edith: \b\bNo\n`)
+    expect transcript_of([
+      `0-2 Ann: Did you sleep?\n`,
+      `4-6 Edith: Yes\n`,
+      "7 Edith: I",
+      `7.5-9.5 Ann: Any pain?\n`,
+      "{answer}",
+    ]) == """
+      Ann (0:00)
+        Did you sleep?
+
+      Edith (0:04)
+        Yes
+
+      Ann (0:07)
+        Any pain?
+
+      Edith (0:11)
+        No
+
+      """
+  })
+}
+
+test "the place of an erased Enter outlasts any number of false starts" with scenarios {
+  with_tool(() => {
+    expect transcript_of([
+      `4-6 Edith: Yes\n`,
+      `7.5-9.5 Ann: Any pain?\n`,
+      `11-16.5 Edith: Mo\b\b\bMo\b\bNo\n`,
+      `18-19 Ann: Good\n`,
+    ])
+      == "Edith (0:04)\n  Yes\n\nAnn (0:07)\n  Any pain?\n\n"
+        + "Edith (0:15)\n  No\n\nAnn (0:18)\n  Good\n"
+  })
+}
+
+test "a whole line that's retyped after someone came in moves below their turn" with scenarios {
+  with_tool(() => {
+    expect transcript_of([
+      `0-2 Ann: Hi\n`,
+      "3-6 Ann: Monday?",
+      `8-9 Edith: Busy\n`,
+      `10.5-17 Ann: \b\b\b\b\b\b\bFriday?`,
+    ]) == "Ann (0:00)\n  Hi\n\nEdith (0:08)\n  Busy\n\nAnn (0:14)\n  Friday?\n"
+  })
+}
+
+test "an erased Enter leaves no trace if nobody came in, or if the words before it are corrected"
+    with scenarios {
+  with_tool(() => {
+    expect transcript_of([
+      `0-2 Edith: Come\n`,
+      `3-6 Edith: \b at 3\n`,
+      `8-9 Ann: See you\n`,
+      `11-12.5 Edith: \b\b4\n`,
+    ]) == "Edith (0:00)\n  Come at 4\n\nAnn (0:08)\n  See you\n"
+  })
+}
+
 test "a correction has to begin within 3 seconds of the erasing" with scenarios {
   with_tool(() => {
     start: List<Text> = ["0 Edith: Hi", `20 Edith: I\b`, `20.5-22 Ann: Tea?\n`]
