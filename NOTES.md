@@ -30,6 +30,8 @@
    wherever turns are cut.
 7. When we take turns of two keys or more, a second or more apart, and nothing is erased or lost, each
    reply is printed after what it answers and before what follows.
+8. A line that I begin after Enter never starts above a turn that had already begun, whatever false
+   starts I erased, so long as I left my earlier words alone.
 
 ## Other rules
 - A backspace erases one character as a person sees it, such as a whole emoji. An accent or a skin tone

@@ -1,6 +1,6 @@
 // The receiving end of a call. Each speaker has their own inbox, and their text comes from that
 // alone.
-part replies, proofs/call
+part replies, new_lines, proofs/call
 
 import ./inbox { Inbox, nothing_counts_twice }
 import ./keys { Keystroke, Millis, Name }

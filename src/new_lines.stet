@@ -1,0 +1,47 @@
+// Rule 8 in NOTES.md, from the keystrokes that arrived to the turns that are about to be printed.
+// It's worded without corrections or pauses, so it would catch a mistake in the rules for those.
+part of call
+
+// No turn that's printed below the start of a line had begun before that start was typed.
+pub proof fn new_lines_are_in_order(
+  call: Call,
+  i: Size,
+  a: Size,
+  j: Size,
+  enter: Size,
+  kept: Size,
+) {
+  spec speeches = call.speeches()
+  spec printed = turns.arrange(speeches)
+
+  require i < j < printed.size, a < printed[i].symbols.size
+
+  spec events = call.inboxes[printed[i].speaker].events()
+  spec position = printed[i].position + a
+
+  require leaves_words_alone(events, enter, kept)
+  require is_first_to_read(screen.left_standing(events), kept, position)
+
+  claim turns.pieces_of(speeches, printed[i].speaker)[position].at <= printed[j].at
+}
+
+// The speaker pressed Enter when all their words were in the first `kept` symbols, and never
+// afterward erased any of those.
+spec fn leaves_words_alone(events: [screen.Event], enter: Size, kept: Size) -> Bool {
+  some(:keystroke(Keystroke { key: :enter, .. })) = events.get(enter) else return false
+  text = screen.left_standing(events[..enter])
+  is_all_blank(text, kept, text.size)
+    and every end in enter..events.size + 1 { screen.left_standing(events[..end]).size >= kept }
+}
+
+spec fn is_first_to_read(text: [screen.Symbol], from: Size, position: Int) -> Bool {
+  from <= position < text.size
+    and is_all_blank(text, from, position)
+    and not screen.is_blank(text[position])
+}
+
+spec fn is_all_blank(text: [screen.Symbol], from: Int, to: Int) -> Bool {
+  every i, symbol in text {
+    if from <= i < to { screen.is_blank(symbol) }
+  }
+}
