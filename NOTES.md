@@ -13,9 +13,6 @@
 - **Should a damaged header lose the whole call?** One wrong byte in it can get the call refused, or
   all of a speaker's packets left out. Each packet names its speaker, so the text could be recovered,
   but a speaker of whom nothing arrived would get no mark.
-- **Should an answer that begins by erasing count as a correction?** Edith types "Hello", Enter and
-  "I". Ann asks "Any pain?", and Edith erases the "I" and types "Yes". That's printed above the
-  question, since it looks just like a correction. Printing it below would move real corrections too.
 - **Should the transcript show that answered text was erased?** Ann asks "Monday?", Edith says "Yes",
   and Ann erases her line and types "Friday?". Nothing shows what Edith agreed to. The alternative is
   a second kind of mark.
@@ -50,8 +47,11 @@
 - A correction stays in the turn that it corrects, even after an answered pause. So does what's typed
   straight after it, up to the next place where a turn can come in. A pause between erasing and typing
   again can be such a place. If the whole turn was erased, what's typed next has its own time.
-- Where a turn could already come in, after Enter or a long pause, the new text only counts as a
-  correction if it follows the erasing by less than 3 seconds, and more than blanks were erased.
+- Where a turn could already come in, after a long pause, the new text only counts as a correction if
+  it follows the erasing by less than 3 seconds, and more than blanks were erased. After Enter, it
+  never does.
+- A mark is something to read, so it can be the start of a line. A backspace that stops at a mark erases
+  nothing, so it leaves an Enter's place as it was.
 - If text was lost between an unfinished turn and the speaker's next one, it could belong to either,
   so both show the mark. After Enter, only the next turn does.
 - A speaker of whom nothing arrived has one mark, at 0:00.

@@ -58,9 +58,21 @@ together, pressed two or more keys in it, and none less than a second from eithe
 
 - Exactly one second is enough. A key at the very moment that the pause begins or ends is in it.
 - Enter and Backspace count as keys, and a hang-up doesn't. Only keys that arrived count, each once.
-- A correction stays in the turn that it corrects, unless that whole turn was erased.
 
-Timing can't always tell a finished turn from a hunt for a key. A quicker or one-key reply can still
+**Where a speaker pressed Enter, another turn can come in.** That place stays, even if the Enter is
+erased, until something to read before it is erased. The first thing to read that's left standing
+after it is never a correction, and has its own time.
+
+- Spaces and Enters aren't something to read.
+- If nobody came in, the text joins up, without the erased Enter.
+- A whole line that follows Enter, and is erased and retyped after someone came in, moves below their
+  turn.
+- Every other correction stays in the turn that it corrects, unless that whole turn was erased.
+
+Timing can't tell every answer from a correction. An answer can still land above its question if the
+false start followed no Enter, or the erasing went on into the words of the line before.
+
+Nor can it always tell a finished turn from a hunt for a key. A quicker or one-key reply can still
 leave turns joined, and a reply during a hunt for a key can split a word.
 
 ## Timed typing
@@ -120,6 +132,9 @@ go missing with no mark.
   runs on past a place where another was due to come in, except with a correction.
 - A correction stays in its turn. It only begins a new one if someone else had come in before the
   erased text was typed. NOTES.md says what counts as a correction, and how far it runs.
+- A line that's begun after Enter never starts above a turn that had already begun, whatever false
+  starts were erased, so long as the speaker's earlier words were left alone. That goes for an Enter
+  that arrived, and the line starts at its first thing to read, which may be a mark.
 - When people take turns of two keys or more, a second or more apart, their words are in the order that
   they were typed. This is for calls in which nothing is erased or lost, no clock goes back, and each
   speaker ends with their only hang-up. Blanks at the start of a reply can stay in the turn before.

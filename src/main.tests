@@ -442,8 +442,8 @@ test "a correction stays in its turn, though someone could have come in just bef
       `13.1-14 Edith: \bgan`,
     ]) == "Edith (0:00)\n  cardigan\n\nAnn (0:12)\n  ok\n"
 
-    expect transcript_of([`0-4 Ann: Room\n3`, `6-8 Edith: Thanks\n`, `10-11 Ann: \b4`])
-      == "Ann (0:00)\n  Room\n  4\n\nEdith (0:06)\n  Thanks\n"
+    expect transcript_of([`0-4 Ann: Room\n13`, `6-8 Edith: Thanks\n`, `10-11 Ann: \b4`])
+      == "Ann (0:00)\n  Room\n  14\n\nEdith (0:06)\n  Thanks\n"
   })
 }
 
@@ -514,6 +514,9 @@ test "a whole line that's retyped after someone came in moves below their turn" 
       `8-9 Edith: Busy\n`,
       `10.5-17 Ann: \b\b\b\b\b\b\bFriday?`,
     ]) == "Ann (0:00)\n  Hi\n\nEdith (0:08)\n  Busy\n\nAnn (0:14)\n  Friday?\n"
+
+    expect transcript_of([`0-4 Ann: Room\n3`, `6-8 Edith: Thanks\n`, `10-11 Ann: \b4`])
+      == "Ann (0:00)\n  Room\n\nEdith (0:06)\n  Thanks\n\nAnn (0:11)\n  4\n"
   })
 }
 
@@ -526,6 +529,17 @@ test "an erased Enter leaves no trace if nobody came in, or if the words before 
       `8-9 Ann: See you\n`,
       `11-12.5 Edith: \b\b4\n`,
     ]) == "Edith (0:00)\n  Come at 4\n\nAnn (0:08)\n  See you\n"
+  })
+}
+
+test "an erased Enter's place outlasts blanks, and ends when something to read before it is erased"
+    with scenarios {
+  with_tool(() => {
+    start: List<Text> = [`0-2 Edith: Yes \n\n`, `2.5-3 Ann: Pain?\n`]
+    expect transcript_of(start + [`3.5 Edith: \b\b\b\s`, "4 Edith: No"])
+      == "Edith (0:00)\n  Yes\n\nAnn (0:02)\n  Pain?\n\nEdith (0:04)\n  No\n"
+    expect transcript_of(start + [`3.5 Edith: \b\b\b\bs\s`, "4 Edith: No"])
+      == "Edith (0:00)\n  Yes No\n\nAnn (0:02)\n  Pain?\n"
   })
 }
 

@@ -13,6 +13,7 @@ data Cell {
   replaces: Int? = none,
   idle_ms: Int = 0,
   was_answered: Bool = false,
+  follows_enter: Bool = false,
 }
 
 // `began` is when the speaker began the stretch of text that holds this cell, and `first_began` is
@@ -39,10 +40,13 @@ pub fn transcript(call: [Heard]) -> Text {
 fn standing(heard: Heard, call: [Heard]) -> List<Cell> {
   others = call.filter(it => it.name != heard.name).flat_map(it => key_times(it.keystrokes))
   var cells = List<Cell>(), next = Cell { text: "", at: 0 }, replaces: Int? = none
+
+  // For each place where Enter was pressed, how much there is to read before it.
+  var enters = List<Int>()
   for index, Keystroke { number, at, key } in heard.keystrokes {
     earlier = heard.keystrokes[..index]
     if number > 0 and not earlier.any(it => it.number == number - 1) {
-      cells.push(Cell { text: mark, at })
+      add(edit cells, Cell { text: mark, at }, enters)
     }
 
     if key == :hang_up { continue }
@@ -55,25 +59,46 @@ fn standing(heard: Heard, call: [Heard]) -> List<Cell> {
     }
 
     if key != :backspace {
-      cells.push(Cell {
-        ..next,
-        text: text_of(key),
-        at,
-        replaces: if key == :enter { none } else { replaces },
-      })
+      if key == :enter {
+        enters.push(to_read(cells))
+        replaces = none
+      }
 
+      add(edit cells, Cell { ..next, text: text_of(key), at, replaces }, enters)
       next = Cell { text: "", at: 0 }
-      if key == :enter or not is_space(text_of(key)) { replaces = none }
+      if not is_space(text_of(key)) { replaces = none }
     } else if cells.last() is some(cell) and cell.text != mark {
       next = copy cell
       cells.truncate(cells.size - 1)
+      enters.retain(before => before <= to_read(cells))
       if not is_space(next.text) or cells.last()?.text == mark { replaces = first_typed(next) }
     }
   }
 
   last = heard.keystrokes.last()
-  if last?.key != :hang_up { cells.push(Cell { text: mark, at: last?.at else 0 }) }
+  if last?.key != :hang_up {
+    add(edit cells, Cell { text: mark, at: last?.at else 0 }, enters)
+  }
+
   cells
+}
+
+// The first thing to read after Enter is never a correction.
+fn add(edit cells: List<Cell>, cell: Cell, enters: [Int]) {
+  follows_enter = not is_space(cell.text) and enters.has(to_read(cells))
+  cells.push(Cell {
+    ..cell,
+    follows_enter,
+    replaces: if follows_enter { none } else { cell.replaces },
+  })
+}
+
+fn to_read(cells: [Cell]) -> Int { cells.count(cell => not is_space(cell.text)) }
+
+// Whether erasing from this position on, and typing it again, retypes a line from its beginning.
+pub fn is_whole_line(heard: Heard, position: Int) -> Bool {
+  standing(heard, [])[position..].first_where(cell => not is_space(cell.text))?.follows_enter
+    == true
 }
 
 fn first_typed(cell: Cell) -> Int { min(cell.at, cell.replaces else cell.at) }
@@ -101,7 +126,7 @@ fn place(name: Str, cells: [Cell]) -> List<Placed> {
     is_between_words =
       is_space(cell.text) or is_space(before) or [mark, ".", "?", "!", "。", "？", "！"].has(before)
     needed_ms = if is_between_words { 3000 } else { 10_000 }
-    if before == "\n" or cell.was_answered or cell.idle_ms >= needed_ms { is_open = true }
+    if cell.follows_enter or cell.was_answered or cell.idle_ms >= needed_ms { is_open = true }
 
     var began = placed.last()?.began
     if is_open and (before == mark or not is_space(cell.text)) {

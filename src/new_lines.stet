@@ -23,6 +23,11 @@ pub proof fn new_lines_are_in_order(
   require is_first_to_read(screen.left_standing(events), kept, position)
 
   claim turns.pieces_of(speeches, printed[i].speaker)[position].at <= printed[j].at
+
+  speaker = printed[i].speaker
+  place_stays(events, times_of_others(call.inboxes, speaker), enter, kept)
+  prove turns.pieces_of(speeches, speaker)[position].begins_line
+  turns.line_starts_in_order(speeches, i, a, j)
 }
 
 // The speaker pressed Enter when all their words were in the first `kept` symbols, and never

@@ -19,7 +19,16 @@ pub data Pause { ms: Int = 0, is_answered: Bool = false }
 
 // `pause` is what came before the speaker typed at this place in the text. If the piece begins a
 // correction, `first_at` is when the text that it replaces was typed, and otherwise it's `at`.
-pub data Piece { symbol: Symbol, at: Millis, first_at: Millis, pause: Pause } where first_at <= at
+pub data Piece {
+  symbol: Symbol,
+  at: Millis,
+  first_at: Millis,
+  pause: Pause,
+
+  // It's the first thing to read after a place where Enter was pressed, even an Enter that was then
+  // erased. Such a piece is never a correction.
+  begins_line: Bool = false,
+} where first_at <= at and (first_at == at or not begins_line)
 
 // `is_answered` is asked about each pause, with the times of the keys at its start and its end.
 pub fn replay(events: [Event], is_answered: fn(Millis, Millis) -> Bool) -> List<Piece> {
@@ -28,15 +37,21 @@ pub fn replay(events: [Event], is_answered: fn(Millis, Millis) -> Bool) -> List<
 
   var pieces = List<Piece>(), last_key_at: Millis? = none, pause = Pause {}
   var erased_at: Millis? = none  // When the text that's being corrected was typed.
+  var is_new_line = false  // Enter was pressed after the last thing to read that's still standing.
   for index, event in events {
     invariant pieces.map(piece => piece.symbol) == left_standing(events[..index])
     invariant pieces == replayed(events[..index], is_answered).pieces
     invariant pause == replayed(events[..index], is_answered).pause
     invariant erased_at == replayed(events[..index], is_answered).erased_at
+    invariant is_new_line == replayed(events[..index], is_answered).is_new_line
     invariant last_key_at == last_key_time(events[..index])
 
     match event {
-      :gap(gap, at) => pieces.push(Piece { symbol: :mark(gap), at, first_at: at, pause: Pause {} })
+      :gap(gap, at) => {
+        begins_line = is_new_line
+        pieces.push(Piece { symbol: :mark(gap), at, first_at: at, pause: Pause {}, begins_line })
+        is_new_line = false
+      }
       :keystroke(Keystroke { at, key, .. }) => {
         var waited = Pause {}
         if key.is_pressed() {
@@ -53,21 +68,31 @@ pub fn replay(events: [Event], is_answered: fn(Millis, Millis) -> Bool) -> List<
         match key {
           :character(character) => {
             symbol = Symbol.character(character)
-            if waited.is_answered or waited.ms >= correction_ends_after_ms { erased_at = none }
-            pieces.push(Piece { symbol, at, first_at: min(erased_at else at, at), pause })
+            begins_line = is_new_line and not is_blank(symbol)
+            if begins_line or waited.is_answered or waited.ms >= correction_ends_after_ms {
+              erased_at = none
+            }
+
+            first_at = min(erased_at else at, at)
+            pieces.push(Piece { symbol, at, first_at, pause, begins_line })
             pause = Pause {}
-            if not is_blank(symbol) { erased_at = none }
+            if not is_blank(symbol) {
+              erased_at = none
+              is_new_line = false
+            }
           }
           :enter => {
             pieces.push(Piece { symbol: :line_break, at, first_at: at, pause })
             pause = Pause {}
             erased_at = none
+            is_new_line = true
           }
           // A correction takes over the pause and the first time of what it replaces, and so stays
           // in the same turn. Erasing a stray blank corrects nothing, though a blank after a mark
-          // can begin a turn.
+          // can begin a turn. An Enter's place only goes with something to read that's before it.
           :backspace => if erase_last(edit pieces) is some(erased) {
             pause = erased.pause
+            if not is_blank(erased.symbol) { is_new_line = erased.begins_line }
             if not is_blank(erased.symbol) or pieces.last()?.symbol is some(:mark(_)) {
               erased_at = erased.first_at
             }
@@ -116,17 +141,19 @@ spec fn after_event(text: [Symbol], event: Event) -> [Symbol] {
 }
 
 // The text so far, and what the next piece will take over, unless a longer pause comes first.
-pub spec data Progress { pieces: List<Piece>, pause: Pause, erased_at: Millis? }
+pub spec data Progress { pieces: List<Piece>, pause: Pause, erased_at: Millis?, is_new_line: Bool }
 
 // The same text with its times. Each piece has that of its key, and the pause before it.
 pub spec fn replayed(events: [Event], is_answered: fn(Millis, Millis) -> Bool) -> Progress {
-  event = events.last() else return Progress { pieces: [], pause: Pause {}, erased_at: none }
+  event = events.last()
+    else return Progress { pieces: [], pause: Pause {}, erased_at: none, is_new_line: false }
   earlier = events[..events.size - 1]
   was = replayed(earlier, is_answered)
   match event {
-    :gap(gap, at) => Progress {
-      ..was,
-      pieces: was.pieces + [Piece { symbol: :mark(gap), at, first_at: at, pause: Pause {} }],
+    :gap(gap, at) => {
+      begins_line = was.is_new_line
+      mark = Piece { symbol: :mark(gap), at, first_at: at, pause: Pause {}, begins_line }
+      Progress { ..was, pieces: was.pieces + [mark], is_new_line: false }
     }
     :keystroke(Keystroke { at, key, .. }) => match last_key_time(earlier) {
       some(start) if key is not :hang_up =>
@@ -147,16 +174,20 @@ spec fn after_key(was: Progress, key: Key, at: Millis, waited: Pause) -> Progres
     :character(character) => {
       symbol = Symbol.character(character)
       erased_at = if waited.is_answered or waited.ms >= 3000 { none } else { was.erased_at }
+      begins_line = was.is_new_line and not is_blank(symbol)
+      first_at = if begins_line { at } else { min(erased_at else at, at) }
       Progress {
-        pieces: pieces + [Piece { symbol, at, first_at: min(erased_at else at, at), pause }],
+        pieces: pieces + [Piece { symbol, at, first_at, pause, begins_line }],
         pause: Pause {},
         erased_at: if is_blank(symbol) { erased_at } else { none },
+        is_new_line: was.is_new_line and is_blank(symbol),
       }
     }
     :enter => Progress {
       pieces: pieces + [Piece { symbol: :line_break, at, first_at: at, pause }],
       pause: Pause {},
       erased_at: none,
+      is_new_line: true,
     }
     :backspace if pieces.last() is some(erased) and erased.symbol is not :mark(_) => {
       is_stray =
@@ -165,6 +196,7 @@ spec fn after_key(was: Progress, key: Key, at: Millis, waited: Pause) -> Progres
         pieces: pieces[..pieces.size - 1],
         pause: erased.pause,
         erased_at: if is_stray { was.erased_at } else { erased.first_at },
+        is_new_line: if is_blank(erased.symbol) { was.is_new_line } else { erased.begins_line },
       }
     }
     :backspace | :hang_up => Progress { ..was, pause }
@@ -209,4 +241,11 @@ pub proof fn same_answers(
   claim replayed(events, one) == replayed(events, other)
 
   if events.size > 0 { same_answers(events[..events.size - 1], one, other) }
+}
+
+// The pieces are the text that's left standing, whichever pauses were answered.
+pub proof fn same_text(events: [Event], is_answered: fn(Millis, Millis) -> Bool) {
+  claim replayed(events, is_answered).pieces.map(piece => piece.symbol) == left_standing(events)
+
+  if events.size > 0 { same_text(events[..events.size - 1], is_answered) }
 }

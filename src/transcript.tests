@@ -141,6 +141,33 @@ test "the whole transcript is a simple model's, to the last space" (steps: List<
   }
 }
 
+// A burst makes several keys in a row, since single ones seldom erase all the way back to an Enter.
+table Burst  | presses: List<Press> {
+  word       | [:letter, :letter]
+  line       | [:letter, :enter]
+  blank_line | [:space, :enter]
+  space      | [:space]
+  erase      | [:backspace]
+  erase_two  | [:backspace, :backspace]
+  correct    | [:backspace, :letter]
+}
+
+test "it's the model's too when people keep erasing around Enter" (
+  bursts: List<(Person, Delay, Loss, Burst)>,
+) {
+  set_time_limit(120s)
+
+  var steps = List<Step>()
+  for (person, delay, loss, burst) in bursts {
+    for index, press in burst.presses {
+      steps.push(Step { person, delay, loss: if index == 0 { loss } else { 0 }, press })
+    }
+
+    heard = heard_in(steps)
+    expect write(speeches_of(heard)) == model.transcript(heard)
+  }
+}
+
 // Presses these keys all at once, and hangs up.
 fn end_with(edit heard: Heard, at: Millis, pressed: [Key]) {
   for key in pressed + [Key.hang_up] {
@@ -169,6 +196,9 @@ test "erasing the end of a turn and typing it again changes nothing, whoever spo
       :character(character) = symbol else break
       erasing.push(:backspace)
       retyping.insert(0, :character(character))
+
+      // A whole line that follows Enter isn't a correction.
+      if model.is_whole_line(heard[index], speech.pieces.size - erasing.size) { continue }
 
       // A correction can be corrected too.
       var corrected = copy heard

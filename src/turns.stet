@@ -218,7 +218,7 @@ fn passages(speech: Speech, listed: Size) -> List<Turn> {
 fn is_break(previous: Symbol, next: Piece) -> Bool {
   claim result == can_come_in(previous, next)
 
-  if previous is :line_break or next.pause.is_answered { return true }
+  if previous is :line_break or next.begins_line or next.pause.is_answered { return true }
   is_in_word = not is_blank(next.symbol) and not ends_word(previous)
   next.pause.ms >= if is_in_word { pause_inside_word_ms } else { pause_between_words_ms }
 }
@@ -236,6 +236,7 @@ spec fn can_come_in(previous: Symbol, next: Piece) -> Bool {
   }
 
   previous is :line_break
+    or next.begins_line
     or (next.pause.ms >= 3000 and is_between_words)
     or next.pause.ms >= 10_000
     or next.pause.is_answered

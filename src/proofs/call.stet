@@ -161,3 +161,20 @@ proof fn two_keys_count(inbox: Inbox, first: Int, start: Int, end: Int) {
   prove kept.has(inbox.by_number[first]) and kept.has(inbox.by_number[first + 1])
   prove kept.size >= 2
 }
+
+// The first thing to read after an Enter begins a line. Until there is one, the next will.
+proof fn place_stays(events: [screen.Event], others: [Millis], enter: Size, kept: Size) {
+  require leaves_words_alone(events, enter, kept)
+
+  spec progress = screen.replayed(events, (start, end) => pauses.is_answer(others, start, end))
+  spec text = screen.left_standing(events)
+  claim if is_all_blank(text, kept, text.size) { progress.is_new_line }
+  claim every position, piece in progress.pieces {
+    if is_first_to_read(text, kept, position) { piece.begins_line }
+  }
+
+  earlier = events[..events.size - 1]
+  screen.same_text(events, (start, end) => pauses.is_answer(others, start, end))
+  screen.same_text(earlier, (start, end) => pauses.is_answer(others, start, end))
+  if enter < earlier.size { place_stays(earlier, others, enter, kept) }
+}

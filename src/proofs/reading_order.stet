@@ -49,6 +49,25 @@ pub proof fn printed_as_typed(speeches: [Speech], i: Size, a: Size, j: Size, b: 
   }
 }
 
+// A piece that begins a line was typed no later than any turn that's printed below it began.
+pub proof fn line_starts_in_order(speeches: [Speech], i: Size, a: Size, j: Size) {
+  require has_each_speaker_once(speeches)
+
+  spec turns = arrange(speeches)
+
+  require i < j < turns.size, a < turns[i].symbols.size
+
+  spec pieces = pieces_of(speeches, turns[i].speaker)
+  spec start = turns[i].position + a
+
+  require pieces[start].begins_line, not is_blank(pieces[start].symbol)
+
+  claim pieces[start].at <= turns[j].at
+
+  order_carries(turns, speeches, i, j)
+  first_began_ascends(pieces, start, end_of(turns[i]) - 1)
+}
+
 // What holds of two turns in a row holds of any two, except that they may have the same speaker.
 proof fn order_carries(turns: [Turn], speeches: [Speech], i: Size, j: Size) {
   require every k in 1..turns.size { comes_next(turns[k - 1], turns[k], speeches) }
@@ -72,6 +91,13 @@ proof fn began_ascends(pieces: [Piece], i: Size, j: Size) {
   claim began(pieces, i) <= began(pieces, j)
 
   if j > i { began_ascends(pieces, i, j - 1) }
+}
+
+proof fn first_began_ascends(pieces: [Piece], i: Size, j: Size) {
+  require i <= j < pieces.size
+  claim first_began(pieces, i) <= first_began(pieces, j)
+
+  if j > i { first_began_ascends(pieces, i, j - 1) }
 }
 
 proof fn began_is_past(pieces: [Piece], i: Size) {
