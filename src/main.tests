@@ -117,6 +117,17 @@ test "what isn't a call is refused" with scenarios {
   })
 }
 
+test "two calls in one file are refused" with scenarios {
+  with_tool(() => {
+    first = run_command("encode --copies 0", input: `0-2 Ann: Hello\n`).stdout
+    second = run_command("encode --copies 0", input: `0-5 Ann: Do not take the pills\n`).stdout
+    expect decode_lines([first, second]) == CommandResult {
+      exit_code: 2,
+      stderr: "livetext: line 8: a second header begins another call, which needs its own file\n",
+    }
+  })
+}
+
 type Person = ann | ben | mum
 type Press = letter | space | enter | backspace
 type Delay = Int where 0 <= it <= 4
