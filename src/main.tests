@@ -283,6 +283,35 @@ test "whatever is typed and lost, the two commands print just what a simple mode
   })
 }
 
+// Ways to write a header that an editor or a person might leave behind.
+table Spelling    | before: Str | after: Str {
+  as_encoded      | ""          | ""
+  spaced          | " \t"       | " "
+  crlf            | ""          | "\r"
+  byte_order_mark | "\u{feff}"  | ""
+}
+
+test "whatever would begin a call is refused on any later line" (
+  first: FewLines,
+  second: FewLines?,
+  spelling: Spelling,
+  position: u16,
+) with scenarios {
+  with_tool(() => {
+    one = run_command("encode", input: typist.type_out(first).text).stdout
+    other = run_command("encode", input: typist.type_out(second else first).text).stdout
+    header = "{spelling.before}{other.lines()[0]}{spelling.after}\n"
+    expect decode_lines([header]).exit_code == 0
+
+    var lines = (one.lines() + other.lines()[1..]).map(line => "{line}\n")
+    index = 1 + Int(position) % lines.size
+    lines.insert(index, header)
+    decoded = decode_lines(lines)
+    expect decoded == CommandResult { exit_code: 2, stderr: decoded.stderr }
+    expect decoded.stderr.contains("line {index + 1}: a second header")
+  })
+}
+
 test "a call with any one byte damaged is refused or read, and never crashes" (
   position: u16,
   new_byte: u8?,
