@@ -1,11 +1,6 @@
 # Notes
 
 ## Open questions
-- **Should a file with two calls in it be refused?** A second header is reported as a damaged packet,
-  and the packets after it are taken for more of the first call. If Ann says "Hello" in one and "Do not
-  take the pills" in the other, the transcript has "Hello" and "take the pills", with no mark. It exits
-  with 1. Refusing would be safer, but two recordings of one call could no longer be joined to fill
-  each other's gaps.
 - **Should packets have a checksum?** Damage that leaves a packet readable can break rules 1 to 3.
   Change one copy's number from 0 to 90, and "Hello" becomes "Hello[text lost]H[text lost]", with exit
   code 0. A wrong letter in the first copy beats two good copies, though that's reported. A checksum

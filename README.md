@@ -100,8 +100,14 @@ The first line lists the speakers, and the packets follow in any order. Times ar
 packets go out every 300 while there's something to send. Each speaker numbers their keystrokes
 from 0. A key is one character, `Enter`, `Backspace`, or the `HangUp` that ends a speaker's typing.
 
-Keep each call in a file of its own. If a second one follows it, the two are mixed up, and words can
-go missing with no mark.
+Keep each call in a file of its own. If any later line is a header, even an identical one, `decode`
+refuses the file, and gives that line's number. Two recordings of the same call can fill each other's
+gaps. Join them by leaving the second header out:
+
+    awk 'NR == 1 || FNR > 1' first.call second.call | tmp/main decode
+
+Nothing checks that they really are one call. A second header that's damaged, or that's run on to the end
+of a line that was cut short, is only reported as a damaged packet, and the two calls are then mixed.
 
 ## What's proved
 

@@ -9,6 +9,9 @@ data Header { speakers: List<Name> }
 
 Header is Json { is_saved = true }
 
+// Every call numbers its keystrokes from 0, so another call's would pass for copies of this one's.
+pub data SecondHeader {}
+
 pub type Damage = unreadable(json.Error) | misnumbered | unknown_speaker | contradiction
 
 pub Damage is Shown {
@@ -37,11 +40,20 @@ pub fn read_header(line: [u8]) -> Call? {
 
 pub fn read_packet(edit receiver: Call, line: [u8]) -> Damage? {
   if line.trim().is_empty() { return none }
-  packet = json.decode<Packet>(line) catch e { return :unreadable(e) }
+  packet = json.decode<Packet>(line) catch e {
+    if is_later_header(line) { fail SecondHeader {} }
+    return :unreadable(e)
+  }
+
   if not packet.is_numbered_in_order() { return :misnumbered }
   match receiver.receive(packet) {
     :accepted => none
     :unknown_speaker => :unknown_speaker
     :contradiction => :contradiction
   }
+}
+
+// A file that was added to the end of another still has any byte-order mark that it began with.
+fn is_later_header(line: [u8]) -> Bool {
+  read_header(line.strip_prefix("\u{feff}") else line) is not none
 }

@@ -55,7 +55,13 @@ fn decode(input: Path?) -> u8 {
     if call_file.read_packet(edit receiver, line) is some(damage) {
       exit_code = report_line(exit_damaged, line_number, damage.text())
     }
-  })
+  }) catch call_file.SecondHeader(_) {
+    return report_line(
+      exit_bad_input,
+      line_number,
+      "a second header begins another call, which needs its own file",
+    )
+  }
 
   text = transcript.write(receiver.speeches())
   io.with_stdout(add => add(text)) catch e { return report_lost_output(e) }

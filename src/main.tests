@@ -128,6 +128,15 @@ test "two calls in one file are refused" with scenarios {
   })
 }
 
+test "a later line that only looks like a header is a damaged packet" with scenarios {
+  with_tool(() => {
+    line = each(`{"speakers":["Ann"`, `{"speakers":"Ann"}`, "\{}")
+    decoded = decode_lines(spelled_call() + ["{line}\n"])
+    expect decoded == CommandResult { exit_code: 1, stdout: whole, stderr: decoded.stderr }
+    expect decoded.stderr.starts_with("livetext: line 12: a damaged packet")
+  })
+}
+
 type Person = ann | ben | mum
 type Press = letter | space | enter | backspace
 type Delay = Int where 0 <= it <= 4

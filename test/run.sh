@@ -11,6 +11,15 @@ test "$("$PROGRAM" decode call | sed -n 2p)" = '  Hello'
 test "$(sed 3,4d call | "$PROGRAM" decode | sed -n 2p)" = '  Hello'
 test "$(sed 3,5d call | "$PROGRAM" decode - | sed -n 2p)" = '  H[text lost]llo'
 
+# README.md's way to join two recordings, of which the first is cut short in the middle of a line.
+sed 3,5d call > first.call
+sed 5,8d call > second.call
+printf '{"speaker' >> first.call
+code=0
+awk 'NR == 1 || FNR > 1' first.call second.call | "$PROGRAM" decode > joined 2> err || code=$?
+test "$code" = 1
+"$PROGRAM" decode call | cmp - joined
+
 # A transcript that couldn't be saved mustn't look like a success.
 code=0
 "$PROGRAM" decode call > /dev/full 2> err || code=$?
