@@ -349,6 +349,34 @@ test "a copy whose number is damaged isn't applied as another keystroke" with sc
   })
 }
 
+test "a keystroke that's numbered after the hang-up is left out, and reported" with scenarios {
+  with_tool(() => {
+    call = run_command("encode", input: "0 A: a\n5 A: b\n10 A: c\n").stdout
+    var lines = call.lines().map(line => "{line}\n")
+    lines[4] = lines[4].replace(`"number":1,`, `"number":7,`)
+    expect decode_lines(lines) == CommandResult {
+      exit_code: 1,
+      stdout: "A (0:00)\n  abc\n",
+      stderr: "livetext: A: left out 1 keystroke numbered after the hang-up\n",
+    }
+  })
+}
+
+test "the lowest-numbered hang-up counts, and keys after it answer no pause" with scenarios {
+  with_tool(() => {
+    typed = "0-1 Ann: Hi\\n\n3-4.5 Edith: card\n9-10.5 Edith: igan\n"
+    lines = run_command("encode --copies 0", input: typed).stdout.lines().map(line => "{line}\n")
+    stray = `{"speaker":"Ann","sent":6300,"copies":[],"new":[{"number":4,"at":6000,"key":"o"},`
+      + `{"number":5,"at":6200,"key":"k"},{"number":6,"at":6200,"key":"HangUp"}]}`
+    index = each(1, lines.size)
+    expect decode_lines(lines[..index] + ["{stray}\n"] + lines[index..]) == CommandResult {
+      exit_code: 1,
+      stdout: "Ann (0:00)\n  Hi\n\nEdith (0:03)\n  cardigan\n",
+      stderr: "livetext: Ann: left out 3 keystrokes numbered after the hang-up\n",
+    }
+  })
+}
+
 fn transcript_of(lines: [Text]) -> Text {
   decoded = decode_lines([run_command("encode", input: lines.join("\n")).stdout])
   expect decoded == CommandResult { stdout: decoded.stdout }
