@@ -24,6 +24,7 @@
    reply is printed after what it answers and before what follows.
 8. A line that I begin after Enter never starts above a turn that had already begun, whatever false
    starts I erased, so long as I left my earlier words alone.
+9. Nothing numbered after my hang-up changes the transcript.
 
 ## Other rules
 - A backspace erases one character as a person sees it, such as a whole emoji. An accent or a skin tone

@@ -30,6 +30,9 @@ pub fn Inbox.events(self) -> List<Event> {
   claim is_whole_account(result)
   claim every i in 0..result.size { is_well_placed(result, i) }
 
+  // Nothing follows a hang-up, not even a gap.
+  claim every i in 1..result.size { not is_hang_up(result[i - 1]) }
+
   // Every keystroke that arrived is there, and no other.
   claim every _, keystroke in @by_number { result.has(:keystroke(keystroke)) }
   claim every event in result {

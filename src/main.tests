@@ -1,5 +1,7 @@
 // These tests run the real main on a simulated machine.
+import json
 import server/scenarios { CommandResult, run_command, start_command, write_file }
+import ./keys
 import ./model as plain { Heard }
 import ./typist
 
@@ -289,6 +291,49 @@ test "whatever is typed and lost, the two commands print just what a simple mode
 
     expect run_command("decode", input: ([sent[0]] + delivered).join("\n"))
       == CommandResult { stdout: plain.transcript(heard) }
+  })
+}
+
+type StrayKeys = List<keys.Key> where 1 <= it.size <= 3
+type StraySecond = Int where 0 <= it <= 15
+type Skip = Int where 0 <= it <= 2
+
+// A packet whose keystrokes are numbered after a hang-up, and where in the file it comes.
+data Stray { speaker: u8, skip: Skip, second: StraySecond, pressed: StrayKeys, position: u16 }
+
+test "nothing that's numbered after a hang-up changes the transcript, and it's reported" (
+  lines: FewLines,
+  fates: List<Fate>,
+  strays: List<Stray>,
+) with scenarios {
+  typed = typist.type_out(lines)
+  with_tool(() => {
+    sent = run_command("encode", input: typed.text).stdout.lines()
+    delivered = deliver(sent[1..], fates)
+    hung_up = typed.keystrokes.entry_list()
+      .filter(it => is_carried(it.key, it.value[it.value.size - 1].at, 2, delivered))
+    if hung_up.is_empty() { return }
+
+    var file = ([sent[0]] + delivered).map(line => "{line}\n"), reported = Set<Text>()
+    sound = decode_lines(file)
+    for stray in strays {
+      MapEntry { key: name, value: own } = hung_up[Int(stray.speaker) % hung_up.size]
+      new = List.filled_by(stray.pressed.size, index => keys.Keystroke {
+        number: own.size + stray.skip + index,
+        at: stray.second * 1000,
+        key: stray.pressed[index],
+      })
+
+      packet = packets.Packet { speaker: name, sent: 0, copies: [], new }
+      file.insert(1 + Int(stray.position) % file.size, "{json.encode(packet)}\n")
+      reported.add(name)
+    }
+
+    decoded = decode_lines(file)
+    expect decoded.stdout == sound.stdout
+    expect decoded.exit_code == if strays.is_empty() { 0 } else { 1 }
+    expect decoded.stderr.lines().filter(line => line.contains("hang-up")).size == reported.size
+    expect reported.all(name => decoded.stderr.contains("livetext: {name}: "))
   })
 }
 
