@@ -58,6 +58,8 @@
 - A packet counts as lost if it can't be read, its numbers don't count up, or its speaker isn't in the
   header. If two copies of a keystroke differ, the first in the file stands. All of these are reported.
   There's no checksum, so other damage goes unnoticed.
+- A packet whose numbers don't count up is lost whole, even if the odd number is after the hang-up.
+- Keystrokes after a hang-up are reported once for each speaker, with a count and no line number.
 - A saved call is in this program's own format. It repeats keystrokes as real-time text does
   (RFC 4103), but it isn't RTP, and calls that other software saved aren't read.
 - A call with no readable header is refused.

@@ -44,7 +44,7 @@ with it, so the words just before it may be wrong. What's missing:
 | Exit code | Meaning |
 |-|-|
 | 0 | It's done, even if some text was lost on the way. |
-| 1 | The transcript is printed, but the call has damaged lines, which standard error lists. |
+| 1 | The transcript is printed, but the call has damage, which standard error lists. |
 | 2 | The command line or the input is wrong, and nothing is printed. |
 | 3 | The output couldn't be written. |
 
@@ -100,6 +100,10 @@ The first line lists the speakers, and the packets follow in any order. Times ar
 packets go out every 300 while there's something to send. Each speaker numbers their keystrokes
 from 0. A key is one character, `Enter`, `Backspace`, or the `HangUp` that ends a speaker's typing.
 
+A keystroke that's numbered after its speaker's hang-up is damage, wherever in the file it comes. If a
+speaker has several hang-ups, the lowest-numbered counts. `decode` treats such a keystroke as though it
+never arrived, for pauses too, names the speaker on standard error, and exits with 1.
+
 Keep each call in a file of its own. If any later line is a header, even an identical one, `decode`
 refuses the file, and gives that line's number. Two recordings of the same call can fill each other's
 gaps. Join them by leaving the second header out:
@@ -119,6 +123,8 @@ of a line that was cut short, is only reported as a damaged packet, and the two 
 
 **Each speaker's text,** from the packets that were read to the turns:
 
+- A keystroke that's numbered after a hang-up that arrived is never applied, leaves no mark, and counts
+  in nobody's pauses. In the rest of these lists, it counts as never sent.
 - Each keystroke of which any copy arrived is applied exactly once, in the order of its number.
 - Each run of keystrokes that never arrived has one mark, and so does a missing hang-up. Nothing else
   has one.
@@ -162,7 +168,8 @@ also take each packet that was read at its word, so a damaged number can still r
 - Which keys and times a line of timed typing stands for. It's only proved that each speaker's
   keystrokes are numbered from 0 and never go back in time.
 - Which characters are blank, and which count as one character.
-- Writing and reading the saved call, which packets count as damaged, and the exit codes.
+- Writing and reading the saved call, which packets count as damaged, refusing a second header,
+  reporting keystrokes after a hang-up, and the exit codes.
 - That there's just one packet for a speaker at a time, and none that's empty.
 - That the commands pass everything from each of the steps above to the next. The whole transcript is
   compared with a simple model's, to the last space. The generated calls have emoji, accents, escapes,

@@ -87,6 +87,12 @@ pub fn Call.speeches(self) -> List<Speech> {
   @inboxes.map((speaker, inbox) => Speech { speaker, pieces: replay(inbox, everyone) })
 }
 
+// How many keystrokes were left out for being numbered after a hang-up, for each speaker who has
+// any.
+pub fn Call.after_hang_ups(self) -> List<(Name, Int)> {
+  @inboxes.map((speaker, inbox) => (speaker, inbox.count_after_hang_up())).filter(it => it.1 > 0)
+}
+
 fn Call.key_times(self) -> List<Millis> {
   claim result == times_in(@inboxes.entry_list())
 

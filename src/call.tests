@@ -36,6 +36,20 @@ fn send(steps: [Step]) -> List<Sent> {
   sent
 }
 
+// Whatever follows a hang-up that arrived is as though it had never been sent.
+fn up_to_hang_ups(sent: [Sent]) -> List<Sent> {
+  var kept = List<Sent>()
+  for one in sent {
+    if not kept.any(
+      it => it.person == one.person and it.fate != :lost and it.keystroke.key == :hang_up
+    ) {
+      kept.push(one)
+    }
+  }
+
+  kept
+}
+
 // From README.md's words.
 fn was_answered(person: Person, start: Int, end: Int, sent: [Sent]) -> Bool {
   in_pause = sent
@@ -82,7 +96,8 @@ fn outline(speech: Speech) -> Text {
 }
 
 test "the answered pauses are just those of a simple model" (steps: List<Step>) {
-  sent = send(steps)
+  // A hang-up ends a speaker's typing, so the call is also tried with none.
+  sent = send(if each(true, false) { steps } else { steps.filter(step => step.press != :hang_up) })
   var call = Call(Person.all.map(person => Name(person.name)))
   for Sent { person, keystroke, fate } in reverse sent {
     for _ in 0..fate.arrivals {
@@ -92,5 +107,5 @@ test "the answered pauses are just those of a simple model" (steps: List<Step>) 
   }
 
   expect call.speeches().map(speech => outline(speech))
-    == Person.all.map(person => model(person, sent))
+    == Person.all.map(person => model(person, up_to_hang_ups(sent)))
 }

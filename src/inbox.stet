@@ -2,13 +2,19 @@
 import ./keys { Keystroke, Millis }
 import ./screen { Event, Gap }
 
-pub type Inbox { pub readonly by_number: Map<Int, Keystroke> }
+// `hang_up` is the number of the lowest-numbered hang-up so far. A lower one may still come, so the
+// keystrokes after it are kept here, and left out as they're read.
+pub type Inbox { pub readonly by_number: Map<Int, Keystroke>, pub readonly hang_up: Size? }
   claim every number, keystroke in @by_number { keystroke.number == number }
+  claim if @hang_up is some(lowest) { @by_number.get(lowest)?.key == :hang_up }
+  claim every number, keystroke in @by_number {
+    if keystroke.key is :hang_up { @hang_up is some(lowest) and lowest <= number }
+  }
 
 pub fn Inbox.new() -> Inbox {
   claim result.by_number.is_empty()
 
-  Inbox { by_number: Map() }
+  Inbox { by_number: Map(), hang_up: none }
 }
 
 // Keeps the first copy of each keystroke. Returns false if this one contradicts that copy.
@@ -22,7 +28,23 @@ pub fn Inbox.add(edit self, keystroke: Keystroke) -> Bool {
 
   if @by_number.get(keystroke.number) is some(kept) { return kept == keystroke }
   @by_number[keystroke.number] = keystroke
+  if keystroke.key is :hang_up {
+    @hang_up = min(@hang_up else keystroke.number, keystroke.number)
+  }
+
   true
+}
+
+// Such a keystroke is damage, and is treated as though it never arrived.
+pub fn Inbox.is_after_hang_up(self, number: Int) -> Bool {
+  claim result
+    == any earlier, keystroke in @by_number { earlier < number and keystroke.key is :hang_up }
+
+  @hang_up is some(lowest) and lowest < number
+}
+
+pub fn Inbox.count_after_hang_up(self) -> Int {
+  @by_number.count((number, _) => @is_after_hang_up(number))
 }
 
 // Gaps are only decided here, once the whole call is in, so a packet is never too late to fill one.
@@ -33,8 +55,11 @@ pub fn Inbox.events(self) -> List<Event> {
   // Nothing follows a hang-up, not even a gap.
   claim every i in 1..result.size { not is_hang_up(result[i - 1]) }
 
-  // Every keystroke that arrived is there, and no other.
-  claim every _, keystroke in @by_number { result.has(:keystroke(keystroke)) }
+  // Every keystroke that arrived is there, up to the hang-up, and no other.
+  claim every number, keystroke in @by_number {
+    result.has(:keystroke(keystroke)) == not @is_after_hang_up(number)
+  }
+
   claim every event in result {
     if event is :keystroke(keystroke) { @by_number.get(keystroke.number) == keystroke }
   }
@@ -48,7 +73,9 @@ pub fn Inbox.key_times(self) -> List<Millis> {
 
   var times = List<Millis>()
   for _, keystroke in @by_number {
-    if keystroke.key.is_pressed() { times.push(keystroke.at) }
+    if keystroke.key.is_pressed() and not @is_after_hang_up(keystroke.number) {
+      times.push(keystroke.at)
+    }
   }
 
   times
@@ -56,10 +83,16 @@ pub fn Inbox.key_times(self) -> List<Millis> {
 
 fn Inbox.in_typed_order(self) -> List<Keystroke> {
   claim is_ascending(result)
-  claim every _, keystroke in @by_number { result.has(keystroke) }
+  claim every number, keystroke in @by_number {
+    result.has(keystroke) == not @is_after_hang_up(number)
+  }
+
   claim every keystroke in result { @by_number.get(keystroke.number) == keystroke }
 
-  @by_number.values().sorted_by(keystroke => keystroke.number)
+  var keystrokes = @by_number.values()
+  keystrokes.retain(keystroke => not @is_after_hang_up(keystroke.number))
+  keystrokes.sort_by(keystroke => keystroke.number)
+  keystrokes
 }
 
 fn with_gaps(keystrokes: [Keystroke]) -> List<Event> {
@@ -97,10 +130,10 @@ fn with_gaps(keystrokes: [Keystroke]) -> List<Event> {
 }
 
 // Enter and Backspace count as keys, and a hang-up doesn't. Only keys that arrived count, each
-// once.
+// once, and none after the hang-up.
 pub spec fn Inbox.times_pressed(self) -> [Millis] {
   @by_number.values()
-    .filter(keystroke => keystroke.key is not :hang_up)
+    .filter(keystroke => keystroke.key is not :hang_up and not @is_after_hang_up(keystroke.number))
     .map(keystroke => keystroke.at)
 }
 

@@ -27,6 +27,12 @@ test "a gap is found at the start, in the middle and at the end" {
   expect outline([]) == "(0..)"
 }
 
+test "what's numbered after the hang-up is left out, whenever it comes" {
+  expect outline([0, 1, 2, 3, 4, 5, 6]) == "0 1 2 3 4 5"
+  expect outline([9, 0, 5, 7]) == "0 (1..5) 5"
+  expect outline([0, 9]) == "0 (1..9) 9 (10..)"
+}
+
 test "a huge gap costs no more than a small one" {
   var inbox = Inbox.new()
   expect inbox.add(Keystroke { number: 1 << 56, at: 7, key: :hang_up })

@@ -1,5 +1,6 @@
 import cli
 import io
+import system
 import ./call_file
 import ./packets
 import ./transcript
@@ -61,6 +62,13 @@ fn decode(input: Path?) -> u8 {
       line_number,
       "a second header begins another call, which needs its own file",
     )
+  }
+
+  for (speaker, count) in receiver.after_hang_ups() {
+    name = system.unquoted_line(speaker)
+    keystrokes = system.unquoted_line(count.with_noun("keystroke", "keystrokes"))
+    exit_code =
+      io.report(exit_damaged, "livetext: {name}: left out {keystrokes} numbered after the hang-up")
   }
 
   text = transcript.write(receiver.speeches())

@@ -23,7 +23,8 @@ data Placed { began: Int, first_began: Int, name: Text, text: Text, is_after_mar
 const mark = "[text lost]"
 
 // The whole of what `decode` should print, given the speakers in the header's order.
-pub fn transcript(call: [Heard]) -> Text {
+pub fn transcript(arrived: [Heard]) -> Text {
+  call = arrived.map(heard => up_to_hang_up(heard))
   placed = call.flat_map(heard => place(heard.name, standing(heard, call)))
   var blocks = in_turns(placed.sorted_by(it => it.began), call).map(turn => block(turn))
   missing = call.map(heard => what_is_missing(heard)).join("")
@@ -35,6 +36,11 @@ pub fn transcript(call: [Heard]) -> Text {
   }
 
   blocks.join("\n")
+}
+
+fn up_to_hang_up(heard: Heard) -> Heard {
+  first = heard.keystrokes.find_where(it => it.key == :hang_up) else return heard
+  Heard { name: heard.name, keystrokes: heard.keystrokes[..first + 1] }
 }
 
 fn standing(heard: Heard, call: [Heard]) -> List<Cell> {

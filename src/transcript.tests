@@ -119,6 +119,17 @@ fn heard_in(steps: [Step]) -> List<Heard> {
   heard
 }
 
+// What follows a hang-up is left out, so without this, few drawn calls would be long.
+fn without_early_hang_ups(steps: [Step]) -> List<Step> {
+  var kept = List<Step>()
+  for index, step in steps {
+    is_early = step.press == :hang_up and steps[index + 1..].any(it => it.person == step.person)
+    if not is_early { kept.push(step) }
+  }
+
+  kept
+}
+
 fn speeches_of(heard: [Heard]) -> List<Speech> {
   var receiver = Call(heard.map(it => Name(it.name)))
   for Heard { name, keystrokes } in reverse heard {
@@ -136,8 +147,9 @@ test "the whole transcript is a simple model's, to the last space" (steps: List<
 
   // Each start of the call is tried too, since so much depends on what arrived last.
   for size in 0..=steps.size {
-    heard = heard_in(steps[..size])
-    expect write(speeches_of(heard)) == model.transcript(heard)
+    for heard in [heard_in(steps[..size]), heard_in(without_early_hang_ups(steps[..size]))] {
+      expect write(speeches_of(heard)) == model.transcript(heard)
+    }
   }
 }
 
@@ -168,8 +180,9 @@ test "it's the model's too when people keep erasing around Enter" (
   }
 }
 
-// Presses these keys all at once, and hangs up.
+// Presses these keys all at once, and only then hangs up.
 fn end_with(edit heard: Heard, at: Millis, pressed: [Key]) {
+  if heard.keystrokes.last()?.key == :hang_up { _ = heard.keystrokes.pop() }
   for key in pressed + [Key.hang_up] {
     number = (heard.keystrokes.last()?.number else -1) + 1
     heard.keystrokes.push(Keystroke { number, at, key })
@@ -182,7 +195,7 @@ test "erasing the end of a turn and typing it again changes nothing, whoever spo
 ) {
   set_time_limit(120s)
 
-  var heard = heard_in(steps)
+  var heard = heard_in(without_early_hang_ups(steps))
   end = heard.flat_map(it => it.keystrokes.map(keystroke => keystroke.at)).max() else 0
   for edit one in heard { end_with(edit one, end, []) }
   speeches = speeches_of(heard)

@@ -80,7 +80,7 @@ proof fn replayed_as_typed(inbox: Inbox, events: [screen.Event], others: [Millis
 
 proof fn pauses_are_answered(call: Call, one: Name, other: Name, pieces: [Piece], reply: [Piece]) {
   require call.inboxes.has(one), call.inboxes.has(other), one != other
-  require is_intact(call.inboxes[other]), takes_turns(call)
+  require is_intact(call.inboxes[one]), is_intact(call.inboxes[other]), takes_turns(call)
   require mirrors(pieces, call.inboxes[one], times_of_others(call.inboxes, one))
   require mirrors(reply, call.inboxes[other], times_of_others(call.inboxes, other))
   require turns.never_goes_back(pieces)
@@ -98,7 +98,7 @@ proof fn pauses_are_answered(call: Call, one: Name, other: Name, pieces: [Piece]
 // A key in someone's pause has a neighbor in its turn, which has to be in that pause too.
 proof fn key_in_pause_answers_it(call: Call, one: Name, i: Size, other: Name, k: Size) {
   require is_key(call, one, i - 1), is_key(call, one, i), is_key(call, other, k), one != other
-  require is_intact(call.inboxes[other]), takes_turns(call)
+  require is_intact(call.inboxes[one]), is_intact(call.inboxes[other]), takes_turns(call)
 
   spec start = call.inboxes[one].by_number[i - 1].at
   spec end = call.inboxes[one].by_number[i].at
@@ -125,7 +125,7 @@ spec fn is_key(call: Call, speaker: Name, number: Int) -> Bool {
 }
 
 proof fn others_hear(call: Call, speaker: Name, number: Int, listener: Name) {
-  require is_key(call, speaker, number), speaker != listener
+  require is_key(call, speaker, number), is_intact(call.inboxes[speaker]), speaker != listener
   claim times_of_others(call.inboxes, listener).has(call.inboxes[speaker].by_number[number].at)
 
   inbox = call.inboxes[speaker]
@@ -151,6 +151,7 @@ proof fn others_count(
 }
 
 proof fn two_keys_count(inbox: Inbox, first: Int, start: Int, end: Int) {
+  require is_intact(inbox)
   require every number in first..first + 2 {
     inbox.by_number.get(number) is some(it) and it.key is not :hang_up and start <= it.at <= end
   }
