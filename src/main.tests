@@ -38,6 +38,22 @@ test "encode prints nothing if the typing is wrong or missing" with scenarios {
   })
 }
 
+test "encode refuses a range with spaces, and doesn't take it for part of a name" with scenarios {
+  with_tool(() => {
+    expect run_command("encode", input: "0 Mary-Jo: Hello\n1 - 4 Ann: Hi\n") == CommandResult {
+      exit_code: 2,
+      stderr: "livetext: line 2: a name can't begin with -, and a range has no spaces, as in `1-4`\n",
+    }
+  })
+}
+
+test "a saved call still opens if a name in it begins with -" with scenarios {
+  with_tool(() => {
+    expect decode_lines(spelled_call().map(line => line.replace("Ann", "- 4 Ann")))
+      == CommandResult { stdout: "- 4 {whole}" }
+  })
+}
+
 test "a reader that goes away ends the tool with 141" with scenarios {
   with_tool(() => {
     process = start_command("encode typing")
