@@ -60,3 +60,16 @@ test "any lines of emoji, accents, escapes and ranges are read as they were type
   expect read_all(typed.text).map((name, keystrokes) => ("{name}", keystrokes))
     == typed.keystrokes.map((name, keystrokes) => (name, keystrokes))
 }
+
+test "however a range is spaced, its line is refused or is the right speaker's" (
+  line: typist.Line,
+) {
+  typed = typist.type_out([typist.Line { ..line, range: line.range else 0 }])
+  spaced = typed.text.replace("-", "{each("", " ", "  ")}-{each("", " ", "  ")}")
+  typing = read_all(spaced) catch _ {
+    expect spaced != typed.text
+    return
+  }
+
+  expect typing.keys().map(name => "{name}") == typed.keystrokes.keys()
+}
