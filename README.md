@@ -86,7 +86,8 @@ leave turns joined, and a reply during a hunt for a key can split a word.
 A line has a time in seconds, a name, a colon and a space, and then keys. With two times, the keys are
 spread evenly from one to the other. `\b` is Backspace, `\n` is Enter, `\s` is a space (easier to see
 at the end of a line) and `\\` is a backslash. Speakers may overlap, but each one's time only goes
-forward.
+forward. A name can't begin with `-`, so `1 - 4 Ann: Hi` is refused, and has to be `1-4 Ann: Hi`. Saved
+calls with such names still open.
 
 ## A saved call
 

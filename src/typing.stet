@@ -9,6 +9,7 @@ pub table Problem   | message: LogLine {
   bad_form          | "expected a time, a name and keys, as in `1.5 Ann: Hello`"
   bad_time          | "expected seconds with up to three decimals, as in `1.5` or `1.5-4`"
   bad_name          | "a name can't be empty, or have control characters or spaces around it"
+  spaced_range      | "a name can't begin with -, and a range has no spaces, as in `1-4`"
   bad_escape        | "a backslash has to be followed by b, n, s or another backslash"
   control_character | "control characters can't be typed (write \\b for Backspace, \\n for Enter)"
   time_goes_back    | "this speaker's time goes backward"
@@ -27,6 +28,9 @@ pub fn Reader.add_line(edit self, bytes: [u8]) {
   if text.is_empty() { fail Problem.bad_form }
   (start, end) = parse_times(times)
   speaker = Name.of(name) else fail Problem.bad_name
+
+  // This isn't part of Name's rule, since saved calls with such names still have to open.
+  if speaker.starts_with("-") { fail Problem.spaced_range }
   pressed = parse_keys(text)
 
   edit keystrokes = @by_speaker.get_or_insert(speaker, [])
