@@ -1,16 +1,9 @@
 # Notes
 
 ## Open questions
-- **Should packets have a checksum?** Damage that leaves a packet readable can break rules 1 to 3.
-  Change one copy's number from 0 to 90, and "Hello" becomes "Hello[text lost]H[text lost]", with exit
-  code 0. A wrong letter in the first copy beats two good copies, though that's reported. A checksum
-  would make these ordinary losses, but it changes the saved call's format.
-- **Should a damaged header lose the whole call?** One wrong byte in it can get the call refused, or
-  all of a speaker's packets left out. Each packet names its speaker, so the text could be recovered,
-  but a speaker of whom nothing arrived would get no mark.
-- **Should the transcript show that answered text was erased?** Ann asks "Monday?", Edith says "Yes",
-  and Ann erases her line and types "Friday?". Nothing shows what Edith agreed to. The alternative is
-  a second kind of mark.
+- **Should a header at the end of a broken line count as a second header?** If a recording is cut short
+  in the middle of a line, and another call is added to the file, its header has no line of its own.
+  That's reported as a damaged packet, with exit code 1, and the two calls are mixed.
 
 ## Rules that must always hold
 1. Nothing that I typed once appears twice, however many copies of it arrive, and in whatever order.
@@ -29,8 +22,7 @@
 ## Other rules
 - A backspace erases one character as a person sees it, such as a whole emoji. An accent or a skin tone
   that was sent as a key of its own takes a backspace of its own.
-- A backspace can go back past Enter into the speaker's earlier turns, and erased text is gone even if
-  someone had answered it.
+- A backspace can go back past Enter into the speaker's earlier turns.
 - A backspace that reaches a mark does nothing, since nobody can tell how much text it was aimed at.
   So the words before the mark stay, even if the speaker did erase them.
 - Turns are ordered by when they began, and a tie goes to the speaker who is listed first.
@@ -57,9 +49,7 @@
 - Control characters, including tabs and marks that change the text's direction, can't be typed.
 - A packet counts as lost if it can't be read, its numbers don't count up, or its speaker isn't in the
   header. If two copies of a keystroke differ, the first in the file stands. All of these are reported.
-  There's no checksum, so other damage goes unnoticed.
 - A packet whose numbers don't count up is lost whole, even if the odd number is after the hang-up.
 - Keystrokes after a hang-up are reported once for each speaker, with a count and no line number.
 - A saved call is in this program's own format. It repeats keystrokes as real-time text does
   (RFC 4103), but it isn't RTP, and calls that other software saved aren't read.
-- A call with no readable header is refused.

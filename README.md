@@ -75,6 +75,9 @@ false start followed no Enter, or the erasing went on into the words of the line
 Nor can it always tell a finished turn from a hunt for a key. A quicker or one-key reply can still
 leave turns joined, and a reply during a hunt for a key can split a word.
 
+The transcript shows only what was left standing, even if erased words had been answered. If Ann asks
+"Monday?", Edith says "Yes", and Ann changes it to "Friday?", nothing shows what Edith agreed to.
+
 ## Timed typing
 
 ```text
@@ -101,9 +104,21 @@ The first line lists the speakers, and the packets follow in any order. Times ar
 packets go out every 300 while there's something to send. Each speaker numbers their keystrokes
 from 0. A key is one character, `Enter`, `Backspace`, or the `HangUp` that ends a speaker's typing.
 
+### Damage
+
+There's no checksum, so damage that leaves a packet readable can go unnoticed. A wrong number can repeat
+a letter or add a false mark, and a wrong letter in the first copy beats the good copies after it.
+
 A keystroke that's numbered after its speaker's hang-up is damage, wherever in the file it comes. If a
 speaker has several hang-ups, the lowest-numbered counts. `decode` treats such a keystroke as though it
 never arrived, for pauses too, names the speaker on standard error, and exits with 1.
+
+A call with no readable header is refused, and if a name in the header is damaged, that speaker's packets
+are left out. To mend either, retype the first line, with each name just as the packets have it:
+
+    { echo '{"speakers":["Ann","Edith"]}'; sed 1d damaged.call; } | tmp/main decode
+
+### One call to a file
 
 Keep each call in a file of its own. If any later line is a header, even an identical one, `decode`
 refuses the file, and gives that line's number. Two recordings of the same call can fill each other's

@@ -20,6 +20,14 @@ awk 'NR == 1 || FNR > 1' first.call second.call | "$PROGRAM" decode > joined 2> 
 test "$code" = 1
 "$PROGRAM" decode call | cmp - joined
 
+# README.md's way to retype a damaged header.
+sed '1s/speakers/spea/' call > damaged.call
+code=0
+"$PROGRAM" decode damaged.call 2> err || code=$?
+test "$code" = 2
+{ echo '{"speakers":["Ann"]}'; sed 1d damaged.call; } | "$PROGRAM" decode > retyped
+"$PROGRAM" decode call | cmp - retyped
+
 # A transcript that couldn't be saved mustn't look like a success.
 code=0
 "$PROGRAM" decode call > /dev/full 2> err || code=$?
