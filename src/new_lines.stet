@@ -26,7 +26,6 @@ pub proof fn new_lines_are_in_order(
 
   speaker = printed[i].speaker
   place_stays(events, times_of_others(call.inboxes, speaker), enter, kept)
-  prove turns.pieces_of(speeches, speaker)[position].begins_line
   turns.line_starts_in_order(speeches, i, a, j)
 }
 

@@ -15,7 +15,6 @@ proof fn others_are_the_rest(inboxes: Map<Name, Inbox>, speaker: Name) {
     filter_all(before, entry => entry.key != speaker)
     filter_all(after, entry => entry.key != speaker)
     prove entries.filter(entry => entry.key != speaker) == before + after
-    prove times_in(entries) == times_in(before) + inboxes[speaker].times_pressed() + times_in(after)
   }
 }
 
