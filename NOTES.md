@@ -4,6 +4,9 @@
 - **Should a header at the end of a broken line count as a second header?** If a recording is cut short
   in the middle of a line, and another call is added to the file, its header has no line of its own.
   That's reported as a damaged packet, with exit code 1, and the two calls are mixed.
+- **Should part of a misnumbered packet be kept?** A packet whose numbers don't count up is lost whole,
+  even if the odd number is after the hang-up. If its other keystrokes have no copies, they get a mark,
+  which is stricter than rule 9 suggests. Keeping them would mean guessing which number is the wrong one.
 
 ## Rules that must always hold
 1. Nothing that I typed once appears twice, however many copies of it arrive, and in whatever order.
@@ -41,7 +44,8 @@
 - A mark is something to read, so it can be the start of a line. A backspace that stops at a mark erases
   nothing, so it leaves an Enter's place as it was.
 - If text was lost between an unfinished turn and the speaker's next one, it could belong to either,
-  so both show the mark. After Enter, only the next turn does.
+  so both show the mark. After Enter, only the next turn does. If it was lost just before an Enter that
+  was then erased, both do.
 - A speaker of whom nothing arrived has one mark, at 0:00.
 - A speaker can type "[text lost]" too. Only real loss is listed at the end of the transcript.
 - The transcript leaves out blank lines, and spaces at either end of a line. It doesn't wrap lines.
@@ -49,7 +53,6 @@
 - Control characters, including tabs and marks that change the text's direction, can't be typed.
 - A packet counts as lost if it can't be read, its numbers don't count up, or its speaker isn't in the
   header. If two copies of a keystroke differ, the first in the file stands. All of these are reported.
-- A packet whose numbers don't count up is lost whole, even if the odd number is after the hang-up.
 - Keystrokes after a hang-up are reported once for each speaker, with a count and no line number.
 - A saved call is in this program's own format. It repeats keystrokes as real-time text does
   (RFC 4103), but it isn't RTP, and calls that other software saved aren't read.

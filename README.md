@@ -113,8 +113,8 @@ A keystroke that's numbered after its speaker's hang-up is damage, wherever in t
 speaker has several hang-ups, the lowest-numbered counts. `decode` treats such a keystroke as though it
 never arrived, for pauses too, names the speaker on standard error, and exits with 1.
 
-A call with no readable header is refused, and if a name in the header is damaged, that speaker's packets
-are left out. To mend either, retype the first line, with each name just as the packets have it:
+A call with no readable header is refused, and if a name in the header is damaged, that speaker's
+packets are left out. To mend either, retype the first line, with the names just as the packets have them:
 
     { echo '{"speakers":["Ann","Edith"]}'; sed 1d damaged.call; } | tmp/main decode
 
@@ -126,8 +126,8 @@ gaps. Join them by leaving the second header out:
 
     awk 'NR == 1 || FNR > 1' first.call second.call | tmp/main decode
 
-Nothing checks that they really are one call. A second header that's damaged, or that's run on to the end
-of a line that was cut short, is only reported as a damaged packet, and the two calls are then mixed.
+Nothing checks that they really are one call. A second header that's damaged, or that's joined to a
+line that was cut short, is only reported as a damaged packet, and the two calls are then mixed.
 
 ## What's proved
 

@@ -710,6 +710,21 @@ test "text that's lost at an answered pause is marked in both turns" with scenar
   })
 }
 
+test "a mark is repeated after an erased Enter, and is itself the first thing to read after one"
+    with scenarios {
+  with_tool(() => {
+    (first, second, expected) = each(
+      (`Hix\n`, `\bNo`, "  Hi[text lost]\n\nAnn (0:03)\n  ok\n\nEdith (0:04)\n  [text lost]No\n"),
+      (`Hi\n`, `\bxNo`, "  Hi\n\nAnn (0:03)\n  ok\n\nEdith (0:04)\n  [text lost]No\n"),
+    )
+
+    typed = "0-3 Edith: {first}\n3.1 Ann: ok\n3.5-4.7 Edith: {second}\n"
+    lines = run_command("encode --copies 0", input: typed).stdout.lines()
+    delivered = lines.filter(line => not line.contains(`"x"`)).map(line => "{line}\n")
+    expect decode_lines(delivered).stdout.starts_with("Edith (0:00)\n{expected}\n")
+  })
+}
+
 test "there's no pause before the first key that arrived" with scenarios {
   with_tool(() => {
     typed = "19 Ann: x\n20 Ann: \\b\n20.5 Edith: Yes\n21 Ann: Hi\n"
