@@ -1,26 +1,29 @@
 # Notes
 
 ## Open questions
-- **Should a header at the end of a broken line count as a second header?** If a recording is cut short
-  in the middle of a line, and another call is added to the file, its header has no line of its own.
-  That's reported as a damaged packet, with exit code 1, and the two calls are mixed.
-- **Should part of a misnumbered packet be kept?** A packet whose numbers don't count up is lost whole,
-  even if the odd number is after the hang-up. If its other keystrokes have no copies, they get a mark,
-  which is stricter than rule 9 suggests. Keeping them would mean guessing which number is the wrong one.
+- **Should a quote start later for someone who never presses Enter, and corrects the end of every turn?**
+  Each correction erases the place where their text ended at that reply, so by the rule, each note
+  quotes them from the last turn that they left alone, or else whole.
 
 ## Rules that must always hold
-1. Nothing that I typed once appears twice, however many copies of it arrive, and in whatever order.
+1. Nothing that I typed once appears twice in the turns, however many copies of it arrive, and in
+   whatever order. Notes are quotations, and may repeat it.
 2. If any copy of a keystroke arrives, the transcript reads as though it was never lost.
 3. Where typing is truly lost I see a mark, and where nothing is lost I see none.
 4. No backspace removes a mark, or the words before it.
 5. One speaker's erasures never touch another's words.
-6. The transcript has all that each speaker left standing, once, in their order and under their name,
-   wherever turns are cut.
+6. The turns have all that each speaker left standing, once, in their order and under their name,
+   wherever they're cut.
 7. When we take turns of two keys or more, a second or more apart, and nothing is erased or lost, each
    reply is printed after what it answers and before what follows.
 8. A line that I begin after Enter never starts above a turn that had already begun, whatever false
    starts I erased, so long as I left my earlier words alone.
-9. Nothing numbered after my hang-up changes the transcript.
+9. Nothing numbered after my hang-up changes the transcript, if its packet is otherwise sound.
+10. With `--changes`, words that had a reply never vanish unseen. They're still in their speaker's
+    turns, or on a Was line under that speaker's name.
+11. A note quotes only what its own speaker's text really said.
+12. With `--changes`, the turns keep the same words, and a call with no notes prints just as it does
+    without the option.
 
 ## Other rules
 - A backspace erases one character as a person sees it, such as a whole emoji. An accent or a skin tone
@@ -46,6 +49,19 @@
 - If text was lost between an unfinished turn and the speaker's next one, it could belong to either,
   so both show the mark. After Enter, only the next turn does. If it was lost just before an Enter that
   was then erased, both do.
+- A note's quotes start at the beginning of the line that the erasing went furthest back into. Erasing
+  an Enter goes back into the line that it ended. If the speaker's text ended further along that line at
+  an earlier reply, and nothing before that place has been erased since, they start at the last such
+  place, even inside a word.
+- Was runs to the end of the text as it stood at the reply. Now is the text as it stands when the next
+  reply's pause begins, or the typing ends, cut to as many lines as Was has. Blank lines don't count.
+- There's no note if Was has no lines, or reads the same as Now once each line is trimmed.
+- A mark for keys lost in a pause wasn't standing when the pause began. A missing hang-up's mark is
+  part of the text when the typing ends. Lost backspaces aren't guessed at.
+- A note has the time of the first backspace that erased any text that had the reply, Enters included,
+  but never an earlier one than its speaker's last note.
+- A note comes in just as someone else's turn would, so it can cut any speaker's turn, even its own
+  speaker's. In a tie, turns go first, and then notes in their speakers' listed order.
 - A speaker of whom nothing arrived has one mark, at 0:00.
 - A speaker can type "[text lost]" too. Only real loss is listed at the end of the transcript.
 - The transcript leaves out blank lines, and spaces at either end of a line. It doesn't wrap lines.
