@@ -113,6 +113,10 @@ A keystroke that's numbered after its speaker's hang-up is damage, wherever in t
 speaker has several hang-ups, the lowest-numbered counts. `decode` treats such a keystroke as though it
 never arrived, for pauses too, names the speaker on standard error, and exits with 1.
 
+A packet whose numbers don't count up is lost whole, even if the odd number is after the hang-up, and
+its other keystrokes get a mark if they have no copies. So the rule about hang-ups only covers packets
+that are otherwise sound.
+
 A call with no readable header is refused, and if a name in the header is damaged, that speaker's
 packets are left out. To mend either, retype the first line, with the names just as the packets have them:
 
@@ -126,8 +130,8 @@ gaps. Join them by leaving the second header out:
 
     awk 'NR == 1 || FNR > 1' first.call second.call | tmp/main decode
 
-Nothing checks that they really are one call. A second header that's damaged, or that's joined to a
-line that was cut short, is only reported as a damaged packet, and the two calls are then mixed.
+Nothing checks that they really are one call. A second header that's damaged, or that's at the end of a
+line that was cut short, is only a damaged packet. `decode` exits with 1, and the two calls are mixed.
 
 ## What's proved
 
