@@ -1,9 +1,10 @@
-// Tells whether other speakers answered in a pause, which runs from one of a speaker's keys to
-// their next.
+// Tells whether other speakers typed in a pause, which runs from one of a speaker's keys to their
+// next. An answer lets a turn come in. A reply takes less, and makes later erasing a change.
 import ./keys { Millis }
 
 const fewest_keys_in_answer = 2
 const quiet_around_answer_ms = 1000
+const shortest_reply_ms = 2000
 
 // When some keys were pressed. It's sorted, so that a long call needn't be read for each pause.
 pub type Timeline { pub readonly times: List<Millis> }
@@ -53,6 +54,10 @@ pub spec fn is_answer(others: [Millis], start: Int, end: Int) -> Bool {
   others.count(at => start <= at <= end) >= 2 and every at in others {
     if start <= at <= end { at - start >= 1000 and end - at >= 1000 }
   }
+}
+
+pub fn has_reply(start: Millis, end: Millis, own: Timeline, everyone: Timeline) -> Bool {
+  end - start >= shortest_reply_ms and everyone.count(start, end) > own.count(start, end)
 }
 
 spec fn count_between(times: [Millis], first: Int, last: Int) -> Int {
