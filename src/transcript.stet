@@ -1,10 +1,9 @@
 // Writes a call for a person to read. Lines aren't wrapped, so that they reflow in large print.
 import unicode
 import ./keys { Millis }
+import ./lines { mark, spelling }
 import ./screen { Gap, Piece, Symbol }
 import ./turns { Speech, Turn }
-
-const mark = "[text lost]"
 
 const explanation = """
   {mark} shows where typing never arrived. Corrections may have been lost
@@ -39,12 +38,7 @@ fn write_turn(turn: Turn) -> Text {
       + text_of(turn).parts('\n').flat_map(line => printed_line(line))
 
   var block = "{turn.speaker} ({clock(turn.at)})\n"
-  text = text_of(turn)
-  for line in text.split('\n') {
-    words = unicode.trim(line)
-    if not words.is_empty() { block.add("  {words}\n") }
-  }
-
+  for line in lines.to_read(text_of(turn)) { block.add("  {line}\n") }
   block
 }
 
@@ -53,17 +47,8 @@ fn text_of(turn: Turn) -> Text {
     == (if turn.follows_mark { "[text lost]" } else { "" })
       + turn.symbols.flat_map(symbol => spelling(symbol))
 
-  var text = ""
-  if turn.follows_mark { text.add(mark) }
-  for symbol in turn.symbols {
-    match symbol {
-      :character(character) => text.add(character)
-      :line_break => text.add("\n")
-      :mark(_) => text.add(mark)
-    }
-  }
-
-  text
+  text = lines.spell(turn.symbols)
+  if turn.follows_mark { mark + text } else { text }
 }
 
 fn describe_loss(speech: Speech) -> Text? {
@@ -111,14 +96,6 @@ fn clock(at: Millis) -> Text {
   seconds = (at / 1000 % 60).zero_pad(2)
   if minutes < 60 { return "{minutes}:{seconds}" }
   "{minutes / 60}:{(minutes % 60).zero_pad(2)}:{seconds}"
-}
-
-spec fn spelling(symbol: Symbol) -> [u8] {
-  match symbol {
-    :character(character) => character.bytes
-    :line_break => "\n"
-    :mark(_) => "[text lost]"
-  }
 }
 
 // A line loses only the spaces at its ends, and is left out if that's all there is.

@@ -1,0 +1,41 @@
+// Spells a speaker's text as the lines that a person reads.
+import unicode
+import ./screen { Symbol }
+
+pub const mark = "[text lost]"
+
+pub fn spell(symbols: [Symbol]) -> Text {
+  claim result == symbols.flat_map(symbol => spelling(symbol))
+
+  var text = ""
+  for symbol in symbols {
+    match symbol {
+      :character(character) => text.add(character)
+      :line_break => text.add("\n")
+      :mark(_) => text.add(mark)
+    }
+  }
+
+  text
+}
+
+// Each line is trimmed, and blank ones are left out.
+pub fn to_read(text: Str) -> List<Text> {
+  var lines = List<Text>()
+  for line in text.split('\n') {
+    words = unicode.trim(line)
+    if not words.is_empty() { lines.push(words) }
+  }
+
+  lines
+}
+
+pub spec fn spelling(symbol: Symbol) -> [u8] {
+  match symbol {
+    :character(character) => character.bytes
+    :line_break => "\n"
+    :mark(_) => "[text lost]"
+  }
+}
+
+expect to_read(" a b\u{3000}\n\n \nc") == ["a b", "c"]
