@@ -2,6 +2,7 @@
 // alone.
 part replies, new_lines, proofs/call
 
+import ./changes { Note }
 import ./inbox { Inbox, nothing_counts_twice }
 import ./keys { Keystroke, Millis, Name }
 import ./packets { Packet }
@@ -85,6 +86,24 @@ pub fn Call.speeches(self) -> List<Speech> {
   }
 
   @inboxes.map((speaker, inbox) => Speech { speaker, pieces: replay(inbox, everyone) })
+}
+
+// What each speaker changed after a reply, in the header's order.
+pub fn Call.notes(self) -> List<Note> {
+  everyone = Timeline(@key_times())
+  var notes = List<Note>()
+  for speaker, inbox in @inboxes {
+    own = Timeline(inbox.key_times())
+    notes.append(
+      changes.find(
+        speaker,
+        inbox.events(),
+        (start, end) => pauses.has_reply(start, end, own, everyone),
+      )
+    )
+  }
+
+  notes
 }
 
 // How many keystrokes were left out for being numbered after a hang-up, for each speaker who has
