@@ -18,7 +18,7 @@ pub fn Timeline.new(take times: List<Millis>) -> Timeline {
 }
 
 // Counts the keys from `first` to `last`, including those at either end.
-fn Timeline.count(self, first: Int, last: Int) -> Int {
+pub fn Timeline.count(self, first: Int, last: Int) -> Int {
   require first <= last
   claim result == count_between(@times, first, last)
 

@@ -4,9 +4,11 @@
 // Each text is cut into passages, wherever another speaker could fairly come in. The passages are
 // ordered by when they began, and a speaker's neighboring ones join up again into a turn. A passage
 // that was retyped joins the turn that held what it replaces, unless that whole turn was erased.
+// A note about a change comes between passages just as someone else's turn would.
 part proofs/turns, proofs/reading_order
 
 import ./keys { Millis, Name }
+import ./pauses { Timeline }
 import ./screen { Piece, Symbol, is_blank }
 
 // Slow typists hunt for keys, so if nobody answers, it takes a longer pause to cut a word than to
@@ -30,7 +32,8 @@ pub data Turn {
   symbols: List<Symbol>,
 }
 
-pub fn arrange(speeches: [Speech]) -> List<Turn> {
+// `notes` has the time of each note that will be printed among the turns.
+pub fn arrange(speeches: [Speech], notes: [Millis] = []) -> List<Turn> {
   proved require has_each_speaker_once(speeches)
 
   // The turns under a speaker's name hold exactly that speaker's text, in its order.
@@ -49,7 +52,8 @@ pub fn arrange(speeches: [Speech]) -> List<Turn> {
   // by the time that its text was first typed.
   claim is_only_cut_by_others(result)
 
-  join(in_time_order(all_passages(speeches), proof_only(speeches)), proof_only(speeches))
+  ordered = in_time_order(all_passages(speeches), proof_only(speeches))
+  join(ordered, Timeline(notes), proof_only(speeches))
 }
 
 fn all_passages(speeches: [Speech]) -> List<Turn> {
@@ -101,7 +105,7 @@ fn in_time_order(take all: List<Turn>, speeches: ProofOnly<[Speech]>) -> List<Tu
   all
 }
 
-fn join(ordered: [Turn], speeches: ProofOnly<[Speech]>) -> List<Turn> {
+fn join(ordered: [Turn], notes: Timeline, speeches: ProofOnly<[Speech]>) -> List<Turn> {
   proved require are_passages(ordered, speeches)
   proved require is_in_time_order(ordered, speeches)
   claim every turn in result { is_excerpt(turn, pieces_of(speeches, turn.speaker)) }
@@ -136,7 +140,8 @@ fn join(ordered: [Turn], speeches: ProofOnly<[Speech]>) -> List<Turn> {
 
     proof follows_own(ordered, index)
     if latest.get(passage.speaker) is some(own)
-        and not (turns.get(own + 1) is some(next) and has_come_in(next, passage)) {
+        and not (turns.get(own + 1) is some(next) and has_come_in(next, passage))
+        and not has_note_between(notes, turns[own].at, passage.due) {
       spec before = turns
       turns[own].symbols.extend(passage.symbols)
       prove every speaker: Name {
@@ -156,6 +161,11 @@ fn join(ordered: [Turn], speeches: ProofOnly<[Speech]>) -> List<Turn> {
 // Whether another speaker's turn had begun by the time that this passage was due.
 fn has_come_in(other: Turn, passage: Turn) -> Bool {
   other.at < passage.due or (other.at == passage.due and other.rank < passage.rank)
+}
+
+// A note loses a tie, both with the turn that began at `start` and with the passage that's `due`.
+fn has_note_between(notes: Timeline, start: Millis, due: Millis) -> Bool {
+  start < due and notes.count(start, due - 1) > 0
 }
 
 fn passages(speech: Speech, listed: Size) -> List<Turn> {

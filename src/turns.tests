@@ -99,3 +99,25 @@ test "words stay in order if a clock goes back" {
   ann.pieces[2] = Piece { ..ann.pieces[2], at: 0, first_at: 0 }
   expect arrange([ann]).map(turn => outline(turn)) == ["A:a/b"]
 }
+
+fn turns_around(note_at: Millis, a: Speech) -> List<Text> {
+  arrange([a], [note_at]).map(turn => outline(turn))
+}
+
+test "a note comes in only where someone else's turn could" {
+  expect turns_around(1000, speech("A", "hi/bye")) == ["A:hi/", "A:bye"]
+  expect turns_around(1000, speech("A", "hi bye")) == ["A:hi bye"]
+}
+
+test "a note loses a tie with a turn" {
+  a = speech("A", "_hi/bye")
+  expect turns_around(each(1000, 3999), a) == ["A:hi/", "A:bye"]
+  expect turns_around(each(999, 4000), a) == ["A:hi/bye"]
+}
+
+test "a correction stays in its turn, unless the note had come before the erased text" {
+  var a = speech("A", "hi __x")
+  a.pieces[3].at = 9000
+  expect turns_around(5000, a) == ["A:hi x"]
+  expect turns_around(4999, a) == ["A:hi ", "A:x"]
+}
