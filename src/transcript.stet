@@ -1,5 +1,6 @@
 // Writes a call for a person to read. Lines aren't wrapped, so that they reflow in large print.
 import unicode
+import ./changes { Note }
 import ./keys { Millis }
 import ./lines { mark, spelling }
 import ./screen { Gap, Piece, Symbol }
@@ -11,21 +12,36 @@ const explanation = """
 
   """
 
-pub fn write(speeches: [Speech]) -> Text {
+// A turn or a note, as it's printed.
+data Block { at: Millis, text: Text }
+
+// The notes are in their speakers' listed order.
+pub fn write(speeches: [Speech], notes: [Note] = []) -> Text {
   proved require turns.has_each_speaker_once(speeches)
 
-  // Every turn is printed, with a blank line before the next. Only the list of losses follows them.
-  spec printed = turns.arrange(speeches).map(turn => write_turn(turn))
+  // Every turn and note is printed, with a blank line before the next. Only the list of losses
+  // follows them.
+  spec printed = in_time_order(turns.arrange(speeches, notes.map(note => note.at)), notes)
+    .map(block => block.text)
   spec listed = speeches.filter_map(speech => describe_loss(speech))
   claim if listed.size == 0 { result == printed.join("\n") }
   claim if listed.size > 0 and printed.size > 0 {
     result == printed.join("\n") + "\n" + explanation + listed.join("")
   }
 
-  var blocks = turns.arrange(speeches).map(turn => write_turn(turn))
+  arranged = turns.arrange(speeches, notes.map(note => note.at))
+  var blocks = in_time_order(arranged, notes).map(block => block.text)
   losses = speeches.filter_map(speech => describe_loss(speech))
   if not losses.is_empty() { blocks.push(explanation + losses.join("")) }
   blocks.join("\n")
+}
+
+// The sort has to be stable, so that in a tie turns go first, and then notes in the order given.
+fn in_time_order(arranged: [Turn], notes: [Note]) -> List<Block> {
+  var blocks = arranged.map(turn => Block { at: turn.at, text: write_turn(turn) })
+  blocks.append(notes.map(note => Block { at: note.at, text: write_note(note) }))
+  blocks.sort_by(block => block.at)
+  blocks
 }
 
 // Everything typed is indented, so nobody can type a line that passes for another's heading.
@@ -49,6 +65,14 @@ fn text_of(turn: Turn) -> Text {
 
   text = lines.spell(turn.symbols)
   if turn.follows_mark { mark + text } else { text }
+}
+
+fn write_note(note: Note) -> Text {
+  var block = "{note.speaker} changed this after a reply ({clock(note.at)})\n"
+  for line in note.was { block.add("  Was: {line}\n") }
+  for line in note.now { block.add("  Now: {line}\n") }
+  if note.now.is_empty() { block.add("  Now: [nothing]\n") }
+  block
 }
 
 fn describe_loss(speech: Speech) -> Text? {

@@ -71,6 +71,39 @@ test "a turn that follows a mark repeats it" {
   expect write_turn(turn) == "Ann (0:00)\n  [text lost]a\n"
 }
 
+test "notes are set off among the turns, and in a tie follow them in the order given" {
+  ann = Speech {
+    speaker: "Ann",
+    pieces: typed(0, "Hi\n") + typed(5000, "Yo\n") + typed(9000, "Bye"),
+  }
+
+  notes = [
+    Note { speaker: "Mum", at: 5000, was: ["a", "b"], now: [] },
+    Note { speaker: "Ben", at: 5000, was: ["c", "d"], now: ["e", "f"] },
+  ]
+
+  expect write([ann], notes) == """
+    Ann (0:00)
+      Hi
+      Yo
+
+    Mum changed this after a reply (0:05)
+      Was: a
+      Was: b
+      Now: [nothing]
+
+    Ben changed this after a reply (0:05)
+      Was: c
+      Was: d
+      Now: e
+      Now: f
+
+    Ann (0:09)
+      Bye
+
+    """
+}
+
 expect write([Speech { speaker: "Ann", pieces: [] }]) == ""
 expect clock(3_599_999) == "59:59"
 expect clock(3_605_000) == "1:00:05"
