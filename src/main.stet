@@ -11,10 +11,14 @@ data Options { command: Command }
 
 type Command =
   | encode(typing: cli.FileOrDash?, Encode)  // print timed typing as a call's packets
-  | decode(call: cli.FileOrDash?)            // print a saved call as a transcript
+  | decode(call: cli.FileOrDash?, Decode)    // print a saved call as a transcript
 
 data Encode {
   copies: packets.Copies = 2,  // repeat each keystroke in N later packets
+}
+
+data Decode {
+  changes: Bool,  // add notes that quote what was changed after a reply
 }
 
 Options is cli.Cli { command as "COMMAND" }
@@ -42,7 +46,7 @@ fn encode(input: Path?, copies: packets.Copies) -> u8 {
 
 // A damaged packet is as good as a lost one, so it's reported, and the rest of the call is still
 // read.
-fn decode(input: Path?) -> u8 {
+fn decode(input: Path?, shows_changes: Bool) -> u8 {
   claim if succeeds and result <= 1 {
     any transcript.write returned text { io.printed() == text }
   }
@@ -71,7 +75,8 @@ fn decode(input: Path?) -> u8 {
       io.report(exit_damaged, "livetext: {name}: left out {keystrokes} numbered after the hang-up")
   }
 
-  text = transcript.write(receiver.speeches())
+  notes = if shows_changes { receiver.notes() } else { [] }
+  text = transcript.write(receiver.speeches(), notes)
   io.with_stdout(add => add(text)) catch e { return report_lost_output(e) }
   exit_code
 }
@@ -88,7 +93,7 @@ fn report_lost_output(error: io.Error) -> u8 {
 fn run(command: Command) -> u8 {
   match command {
     :encode(file, settings) => encode(file?.path(), settings.copies)
-    :decode(file) => decode(file?.path())
+    :decode(file, settings) => decode(file?.path(), settings.changes)
   }
 }
 
