@@ -305,8 +305,10 @@ test "whatever is typed and lost, the two commands print just what a simple mode
       }
     })
 
-    expect run_command("decode", input: ([sent[0]] + delivered).join("\n"))
-      == CommandResult { stdout: plain.transcript(heard) }
+    input = ([sent[0]] + delivered).join("\n")
+    expect run_command("decode", input: input) == CommandResult { stdout: plain.transcript(heard) }
+    expect run_command("decode --changes", input: input)
+      == CommandResult { stdout: plain.transcript(heard, shows_changes: true) }
   })
 }
 

@@ -23,10 +23,17 @@ data Placed { began: Int, first_began: Int, name: Text, text: Text, is_after_mar
 const mark = "[text lost]"
 
 // The whole of what `decode` should print, given the speakers in the header's order.
-pub fn transcript(arrived: [Heard]) -> Text {
+pub fn transcript(arrived: [Heard], shows_changes: Bool = false) -> Text {
   call = arrived.map(heard => up_to_hang_up(heard))
-  placed = call.flat_map(heard => place(heard.name, standing(heard, call)))
-  var blocks = in_turns(placed.sorted_by(it => it.began), call).map(turn => block(turn))
+  notes = if shows_changes { call.flat_map(heard => notes_on(heard, call)) } else { [] }
+
+  // Each note is the only turn of a speaker of its own, who is listed after the real ones.
+  names = call.map(heard => heard.name) + notes.map(note => note.name)
+  placed = call.flat_map(heard => place(heard.name, standing(heard, call))) + notes
+  var blocks = in_turns(placed.sorted_by(it => it.began), names).map(turn => {
+    if notes.has(turn[0]) { turn[0].text } else { block(turn) }
+  })
+
   missing = call.map(heard => what_is_missing(heard)).join("")
   if missing != "" {
     blocks.push(
@@ -157,13 +164,13 @@ fn place(name: Str, cells: [Cell]) -> List<Placed> {
 
 // A cell goes in its speaker's last turn, unless another had begun before the cell's stretch first
 // did.
-fn in_turns(placed: [Placed], call: [Heard]) -> List<List<Placed>> {
+fn in_turns(placed: [Placed], names: [Text]) -> List<List<Placed>> {
   var turns = List<List<Placed>>()
   for cell in placed {
     last = turns.find_last_where(turn => turn[0].name == cell.name)
     if last is some(own)
         and turns[own + 1..].all(
-          turn => (turn[0].began, listed(turn[0], call)) > (cell.first_began, listed(cell, call))
+          turn => (turn[0].began, listed(turn[0], names)) > (cell.first_began, listed(cell, names))
         ) {
       turns[own].push(cell)
     } else {
@@ -174,8 +181,8 @@ fn in_turns(placed: [Placed], call: [Heard]) -> List<List<Placed>> {
   turns
 }
 
-fn listed(cell: Placed, call: [Heard]) -> Int {
-  call.find_where(it => it.name == cell.name) else panic("every cell is a speaker's")
+fn listed(cell: Placed, names: [Text]) -> Int {
+  names.find(cell.name) else panic("every cell is a speaker's")
 }
 
 fn block(turn: [Placed]) -> Text {
@@ -197,6 +204,82 @@ fn elapsed(ms: Int) -> Text {
   seconds = (ms - hours * 3_600_000 - minutes * 60_000) / 1000
   start = if hours > 0 { "{hours}:{minutes / 10}{minutes % 10}" } else { "{minutes}" }
   "{start}:{seconds / 10}{seconds % 10}"
+}
+
+// The text after each keystroke that arrived, and then when the typing ends.
+pub fn history(heard: Heard) -> List<List<Text>> {
+  var texts = List<List<Text>>(), text = List<Text>(), next = 0
+  for Keystroke { number, key, .. } in heard.keystrokes {
+    if number != next { text.push(mark) }
+    next = number + 1
+    if key == :backspace and text.last() != mark { _ = text.pop() }
+    if key != :backspace and key != :hang_up { text.push(text_of(key)) }
+    texts.push(text)
+  }
+
+  if heard.keystrokes.last()?.key != :hang_up { text.push(mark) }
+  texts + [text]
+}
+
+// The index of each keystroke that begins a reply's pause.
+pub fn replies_to(heard: Heard, call: [Heard]) -> List<Int> {
+  others = call.filter(it => it.name != heard.name).flat_map(it => key_times(it.keystrokes))
+  own = key_times(heard.keystrokes)
+  var replies = List<Int>()
+  for i in 0..own.size - 1 {
+    if own[i + 1] - own[i] >= 2000 and others.any(at => own[i] <= at <= own[i + 1]) {
+      replies.push(i)
+    }
+  }
+
+  replies
+}
+
+fn notes_on(heard: Heard, call: [Heard]) -> List<Placed> {
+  texts = history(heard)
+  replies = replies_to(heard, call)
+  var notes = List<Placed>()
+  for index, reply in replies {
+    end = replies.get(index + 1) else texts.size - 1
+    stood = texts[reply]
+    furthest = shortest(texts[reply..end + 1])
+    if stood[furthest..].all(it => it == "\n") { continue }
+
+    var start = furthest
+    while start > 0 and stood[start - 1] != "\n" { start -= 1 }
+    for earlier in replies[..index] {
+      ended = texts[earlier].size
+      if ended > start and shortest(texts[earlier..end + 1]) == ended { start = ended }
+    }
+
+    was = quoted(stood[start..])
+    var now = quoted(texts[end][start..])
+    while now.size > was.size { _ = now.pop() }
+    if was.is_empty() or was == now { continue }
+    if now.is_empty() { now.push("[nothing]") }
+
+    var first = reply
+    while texts[first].size >= stood.size { first += 1 }
+    at = max(heard.keystrokes[first].at, notes.last()?.began else 0)
+    quotes = was.map(line => "  Was: {line}\n") + now.map(line => "  Now: {line}\n")
+    notes.push(Placed {
+      began: at,
+      first_began: at,
+      name: "{heard.name}\n{index}",
+      text: "{heard.name} changed this after a reply ({elapsed(at)})\n{quotes.join("")}",
+      is_after_mark: false,
+    })
+  }
+
+  notes
+}
+
+fn shortest(texts: [List<Text>]) -> Int {
+  texts.map(text => text.size).min() else panic("there's a text at the reply")
+}
+
+fn quoted(text: [Text]) -> List<Text> {
+  text.join("").split('\n').filter(line => not is_space(line)).map(line => trimmed(line))
 }
 
 fn what_is_missing(heard: Heard) -> Text {

@@ -131,7 +131,10 @@ table Press | key: Key {
 }
 
 // These are on each side of every limit in the rules. A clock can also go back, or run for hours.
-const delays_ms = [0, 0, 1, 500, 999, 1000, 2999, 3000, 9999, 10_000, -2000, 59_000, 4_000_000]
+const delays_ms = [
+  0, 0, 1, 500, 999, 1000, 1999, 2000, 2999, 3000, 9999, 10_000, -2000, 59_000, 4_000_000,
+]
+
 type Delay = Int where 0 <= it < delays_ms.size
 
 // How many of the speaker's keystrokes were lost just before this one.
@@ -163,7 +166,7 @@ fn without_early_hang_ups(steps: [Step]) -> List<Step> {
   kept
 }
 
-fn speeches_of(heard: [Heard]) -> List<Speech> {
+fn call_of(heard: [Heard]) -> Call {
   var receiver = Call(heard.map(it => Name(it.name)))
   for Heard { name, keystrokes } in reverse heard {
     for keystroke in reverse keystrokes {
@@ -172,7 +175,14 @@ fn speeches_of(heard: [Heard]) -> List<Speech> {
     }
   }
 
-  receiver.speeches()
+  receiver
+}
+
+fn speeches_of(heard: [Heard]) -> List<Speech> { call_of(heard).speeches() }
+
+fn with_changes(heard: [Heard]) -> Text {
+  receiver = call_of(heard)
+  write(receiver.speeches(), receiver.notes())
 }
 
 test "the whole transcript is a simple model's, to the last space" (steps: List<Step>) {
@@ -182,6 +192,7 @@ test "the whole transcript is a simple model's, to the last space" (steps: List<
   for size in 0..=steps.size {
     for heard in [heard_in(steps[..size]), heard_in(without_early_hang_ups(steps[..size]))] {
       expect write(speeches_of(heard)) == model.transcript(heard)
+      expect with_changes(heard) == model.transcript(heard, shows_changes: true)
     }
   }
 }
@@ -210,6 +221,7 @@ test "it's the model's too when people keep erasing around Enter" (
 
     heard = heard_in(steps)
     expect write(speeches_of(heard)) == model.transcript(heard)
+    expect with_changes(heard) == model.transcript(heard, shows_changes: true)
   }
 }
 
