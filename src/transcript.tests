@@ -267,3 +267,103 @@ test "erasing the end of a turn and typing it again changes nothing, whoever spo
     }
   }
 }
+
+// Someone erases a little and types a little, which makes far more notes than single keys do.
+type FewKeys = Int where 0 <= it <= 4
+type Addition = letter | other_letter | space | enter
+type Additions = List<Addition> where it.size <= 4
+data Edit { person: Person, delay: Delay, loss: Loss, erases: FewKeys, adds: Additions }
+
+// Each person has two letters of their own for each position in their text. So a letter can't pass
+// for another, and yet some text is retyped just as it was.
+fn heard_editing(edits: [Edit]) -> List<Heard> {
+  var heard = Person.all.map(person => Heard { name: person.name, keystrokes: [] }), at = 0
+  var sizes = Person.all.map(_ => 0)
+  for Edit { person, delay, loss, erases, adds } in edits {
+    edit size = sizes[Int(person)]
+    var pressed = List.filled(erases, Key.backspace)
+    size = max(size - erases, 0)
+    for addition in adds {
+      code = 0x4e00 + (size * 3 + Int(person)) * 2 + if addition == :letter { 0 } else { 1 }
+      letter = Char.of(u32(code)) else panic("it's a Han letter")
+      pressed.push(match addition {
+        :letter | :other_letter => :character("{letter}")
+        :space => :character(" ")
+        :enter => :enter
+      })
+
+      size += 1
+    }
+
+    at = (at + delays_ms[delay]).abs()
+    edit keystrokes = heard[Int(person)].keystrokes
+    first = (keystrokes.last()?.number else -1) + 1 + losses[loss]
+    for index, key in pressed {
+      keystrokes.push(Keystroke { number: first + index, at, key })
+      at += 1
+    }
+  }
+
+  heard
+}
+
+test "it's the model's too when people keep changing their words" (edits: List<Edit>) {
+  set_time_limit(120s)
+
+  for heard in [heard_editing(edits), heard_editing(edits.map(it => Edit { ..it, loss: 0 }))] {
+    expect with_changes(heard) == model.transcript(heard, shows_changes: true)
+  }
+}
+
+// The lines of each block whose heading begins like this.
+fn lines_under(heading: Str, printed: Str) -> List<Text> {
+  printed.split_text("\n\n")
+    .filter(block => block.starts_with(heading))
+    .flat_map(block => block.lines()[1..].map(line => "{line.trim()}"))
+}
+
+fn quoted_as(label: Str, name: Str, printed: Str) -> List<Text> {
+  lines_under("{name} changed", printed).filter_map(line => "{try line.strip_prefix(label)}")
+}
+
+// Spacing and a mark's repeats depend on where the turns are cut.
+fn letters_in_turns(name: Str, printed: Str) -> Text {
+  lines_under("{name} (", printed).join("").replace("[text lost]", "").replace(" ", "")
+}
+
+// These three know nothing of where quotes start or end, so they don't share a mistake in that.
+test "every letter that had a reply is in its speaker's turns, or on their Was lines" (
+  edits: List<Edit>,
+) {
+  heard = heard_editing(edits)
+  printed = with_changes(heard)
+  for one in heard {
+    seen = letters_in_turns(one.name, printed) + quoted_as("Was: ", one.name, printed).join("")
+    texts = model.history(one)
+    for reply in model.replies_to(one, heard) {
+      expect texts[reply].all(it => it.is_blank() or it == "[text lost]" or seen.contains(it))
+    }
+  }
+}
+
+test "a note quotes only what its own speaker's text really said" (edits: List<Edit>) {
+  heard = heard_editing(edits)
+  printed = with_changes(heard)
+  for one in heard {
+    texts = model.history(one).map(text => text.join(""))
+    for line in quoted_as("Was: ", one.name, printed) + quoted_as("Now: ", one.name, printed) {
+      expect line == "[nothing]" or texts.any(text => text.contains(line))
+    }
+  }
+}
+
+test "notes leave the turns' words alone, and with none the transcript is the same" (
+  edits: List<Edit>,
+) {
+  for size in 0..=edits.size {
+    heard = heard_editing(edits[..size])
+    (plain, noted) = (write(speeches_of(heard)), with_changes(heard))
+    expect heard.all(it => letters_in_turns(it.name, noted) == letters_in_turns(it.name, plain))
+    if not noted.contains("changed this") { expect noted == plain }
+  }
+}
