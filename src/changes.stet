@@ -22,7 +22,10 @@ pub fn find(speaker: Name, events: [Event], has_reply: fn(Millis, Millis) -> Boo
     erasure = apply(edit text, events[first..end])
     while places.last() is some(place) and place > erasure.kept { _ = places.pop() }
 
-    if erasure.at is some(at) and erasure.erased.any(symbol => symbol is not :line_break) {
+    // Text that's retyped just as it was makes no note, so its line needn't be read, however long.
+    is_change = erasure.erased.any(symbol => symbol is not :line_break)
+      and erasure.erased != text[erasure.kept..]
+    if is_change and erasure.at is some(at) {
       start = quote_start(text[..erasure.kept], places.last() else 0)
       was = quote(text[start..erasure.kept] + erasure.erased)
       now = quote(text[start..]).first_items(was.size)

@@ -19,3 +19,18 @@ cmp whole repaired
 awk 'BEGIN { for (i = 0; i < 500000; i++) printf "%d P%d: ok\n", i, i % 50000 }' > typing
 awk 'BEGIN { for (i = 0; i < 500000; i++) printf "P%d\n", i % 50000 }' > expected
 "$PROGRAM" encode typing | "$PROGRAM" decode | awk '/^P/ { print $1 }' | cmp - expected
+
+# A million keystrokes with no Enter, in which every other turn changes the one before it.
+awk 'BEGIN {
+  for (i = 0; i < 250000; i++) printf "%d P%d: %s\n", i * 3, i % 2, i % 4 < 2 ? "At 3 " : "\\b\\b4"
+}' > typing
+awk 'BEGIN { for (i = 0; i < 125000; i++) print "  Was: At 3\n  Now: At 4" }' > expected
+"$PROGRAM" encode typing | "$PROGRAM" decode --changes | grep -E '^  (Was|Now): ' | cmp - expected
+
+# Two very long lines, whose last letters are retyped after each of 250,000 replies.
+awk 'BEGIN {
+  for (i = 0; i < 50000; i++) printf "%d P%d: abcdefghij\n", i / 100, i % 2
+  for (i = 0; i < 250000; i++) printf "%d P%d: \\bj\n", 1000 + i * 3, i % 2
+}' | "$PROGRAM" encode > call
+"$PROGRAM" decode call > expected
+"$PROGRAM" decode --changes call | cmp - expected
