@@ -21,6 +21,8 @@ pub fn spell(symbols: [Symbol]) -> Text {
 
 // Each line is trimmed, and blank ones are left out.
 pub fn to_read(text: Str) -> List<Text> {
+  claim result == readable_lines(text)
+
   var lines = List<Text>()
   for line in text.split('\n') {
     words = unicode.trim(line)
@@ -28,6 +30,14 @@ pub fn to_read(text: Str) -> List<Text> {
   }
 
   lines
+}
+
+pub spec fn readable_lines(text: [u8]) -> [Text] {
+  text.parts('\n').filter_map(line => words_on(line))
+}
+
+pub spec fn words_on(line: [u8]) -> Text? {
+  if line.utf8() is some(text) and unicode.trim(text).size > 0 { unicode.trim(text) } else { none }
 }
 
 pub spec fn spelling(symbol: Symbol) -> [u8] {

@@ -5,6 +5,7 @@ part of call
 // No turn that's printed below the start of a line had begun before that start was typed.
 pub proof fn new_lines_are_in_order(
   call: Call,
+  notes: [Millis],
   i: Size,
   a: Size,
   j: Size,
@@ -12,7 +13,7 @@ pub proof fn new_lines_are_in_order(
   kept: Size,
 ) {
   spec speeches = call.speeches()
-  spec printed = turns.arrange(speeches)
+  spec printed = turns.arrange(speeches, notes)
 
   require i < j < printed.size, a < printed[i].symbols.size
 
@@ -26,7 +27,7 @@ pub proof fn new_lines_are_in_order(
 
   speaker = printed[i].speaker
   place_stays(events, times_of_others(call.inboxes, speaker), enter, kept)
-  turns.line_starts_in_order(speeches, i, a, j)
+  turns.line_starts_in_order(speeches, notes, i, a, j)
 }
 
 // The speaker pressed Enter when all their words were in the first `kept` symbols, and never

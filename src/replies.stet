@@ -5,12 +5,12 @@ part of call
 // When people take turns and nothing is erased or lost, whatever is printed in an earlier turn was
 // typed no later than whatever is printed in a later one. Blanks are left out, since those at the
 // start of a reply stay in the speaker's previous turn.
-pub proof fn replies_are_in_order(call: Call, i: Size, a: Size, j: Size, b: Size) {
+pub proof fn replies_are_in_order(call: Call, notes: [Millis], i: Size, a: Size, j: Size, b: Size) {
   require every _, inbox in call.inboxes { is_intact(inbox) }
   require takes_turns(call)
 
   spec speeches = call.speeches()
-  spec printed = turns.arrange(speeches)
+  spec printed = turns.arrange(speeches, notes)
 
   require i < j < printed.size, a < printed[i].symbols.size, b < printed[j].symbols.size
   require not screen.is_blank(printed[i].symbols[a])
@@ -33,7 +33,7 @@ pub proof fn replies_are_in_order(call: Call, i: Size, a: Size, j: Size, b: Size
     )
   }
 
-  turns.printed_as_typed(speeches, i, a, j, b)
+  turns.printed_as_typed(speeches, notes, i, a, j, b)
 }
 
 // All of the keystrokes arrived, up to the hang-up. None is a backspace, and time never goes back.

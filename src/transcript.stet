@@ -29,6 +29,11 @@ pub fn write(speeches: [Speech], notes: [Note] = []) -> Text {
     result == printed.join("\n") + "\n" + explanation + listed.join("")
   }
 
+  // With no notes, it's just the turns.
+  claim if notes.size == 0 {
+    printed == turns.arrange(speeches).map(turn => write_turn(turn))
+  }
+
   arranged = turns.arrange(speeches, notes.map(note => note.at))
   var blocks = in_time_order(arranged, notes).map(block => block.text)
   losses = speeches.filter_map(speech => describe_loss(speech))
@@ -38,6 +43,16 @@ pub fn write(speeches: [Speech], notes: [Note] = []) -> Text {
 
 // The sort has to be stable, so that in a tie turns go first, and then notes in the order given.
 fn in_time_order(arranged: [Turn], notes: [Note]) -> List<Block> {
+  spec of_turns = arranged.map(turn => Block { at: turn.at, text: write_turn(turn) })
+  spec of_notes = notes.map(note => Block { at: note.at, text: write_note(note) })
+  claim is_permutation(result, of_turns + of_notes)
+  claim every i in 1..result.size { result[i - 1].at <= result[i].at }
+  claim keeps_ties(result, of_turns + of_notes, (a, b) => a.at < b.at)
+  claim if notes.size == 0
+      and (every i in 1..arranged.size { arranged[i - 1].at <= arranged[i].at }) {
+    result == of_turns
+  }
+
   var blocks = arranged.map(turn => Block { at: turn.at, text: write_turn(turn) })
   blocks.append(notes.map(note => Block { at: note.at, text: write_note(note) }))
   blocks.sort_by(block => block.at)
@@ -54,7 +69,15 @@ fn write_turn(turn: Turn) -> Text {
       + text_of(turn).parts('\n').flat_map(line => printed_line(line))
 
   var block = "{turn.speaker} ({clock(turn.at)})\n"
-  for line in lines.to_read(text_of(turn)) { block.add("  {line}\n") }
+  spec heading = block
+  shown = lines.to_read(text_of(turn))
+  for index, line in shown {
+    invariant block == heading + shown[..index].flat_map(it => "  " + it + "\n")
+
+    block.add("  {line}\n")
+  }
+
+  proof lines_are_printed(text_of(turn).parts('\n'))
   block
 }
 
@@ -68,6 +91,15 @@ fn text_of(turn: Turn) -> Text {
 }
 
 fn write_note(note: Note) -> Text {
+  claim result
+    == note.speaker
+      + " changed this after a reply ("
+      + clock(note.at)
+      + ")\n"
+      + note.was.flat_map(line => "  Was: " + line + "\n")
+      + note.now.flat_map(line => "  Now: " + line + "\n")
+      + if note.now.size == 0 { "  Now: [nothing]\n" } else { "" }
+
   var block = "{note.speaker} changed this after a reply ({clock(note.at)})\n"
   for line in note.was { block.add("  Was: {line}\n") }
   for line in note.now { block.add("  Now: {line}\n") }
@@ -129,6 +161,13 @@ spec fn printed_line(line: [u8]) -> [u8] {
   } else {
     []
   }
+}
+
+proof fn lines_are_printed(parts: [[u8]]) {
+  claim parts.flat_map(line => printed_line(line))
+    == parts.filter_map(line => lines.words_on(line)).flat_map(line => "  " + line + "\n")
+
+  if parts.size > 0 { lines_are_printed(parts[..parts.size - 1]) }
 }
 
 spec fn keystrokes_lost(piece: Piece) -> Int {

@@ -45,15 +45,16 @@ pub fn arrange(speeches: [Speech], notes: [Millis] = []) -> List<Turn> {
   // A turn begins where one can, and has the time at which it began.
   claim every turn in result { is_excerpt(turn, pieces_of(speeches, turn.speaker)) }
 
-  // Turns are in the order that they began, and nobody has two in a row.
-  claim every i in 1..result.size { comes_next(result[i - 1], result[i], speeches) }
+  // Turns are in the order that they began, and nobody has two in a row without a note between.
+  claim every i in 1..result.size { comes_next(result[i - 1], result[i], speeches, notes) }
+  claim every turn in result { makes_way_for_notes(turn, speeches, notes) }
 
-  // A correction never leaves its turn. A speaker only has a new one if someone else had come in
-  // by the time that its text was first typed.
-  claim is_only_cut_by_others(result)
+  // A correction never leaves its turn. A speaker only has a new one if someone else or a note had
+  // come in by the time that its text was first typed.
+  claim is_only_cut_by_others(result, notes)
 
   ordered = in_time_order(all_passages(speeches), proof_only(speeches))
-  join(ordered, Timeline(notes), proof_only(speeches))
+  join(ordered, notes, proof_only(speeches))
 }
 
 fn all_passages(speeches: [Speech]) -> List<Turn> {
@@ -105,15 +106,17 @@ fn in_time_order(take all: List<Turn>, speeches: ProofOnly<[Speech]>) -> List<Tu
   all
 }
 
-fn join(ordered: [Turn], notes: Timeline, speeches: ProofOnly<[Speech]>) -> List<Turn> {
+fn join(ordered: [Turn], notes: [Millis], speeches: ProofOnly<[Speech]>) -> List<Turn> {
   proved require are_passages(ordered, speeches)
   proved require is_in_time_order(ordered, speeches)
   claim every turn in result { is_excerpt(turn, pieces_of(speeches, turn.speaker)) }
-  claim every i in 1..result.size { comes_next(result[i - 1], result[i], speeches) }
+  claim every i in 1..result.size { comes_next(result[i - 1], result[i], speeches, notes) }
+  claim every turn in result { makes_way_for_notes(turn, speeches, notes) }
   claim every speaker: Name { said_by(result, speaker) == said_by(ordered, speaker) }
   claim every turn in result { turn.rank == rank(speeches, turn.speaker) }
-  claim is_only_cut_by_others(result)
+  claim is_only_cut_by_others(result, notes)
 
+  timeline = Timeline(notes)
   var turns = List<Turn>(), latest = Map<Name, Size>()
   for index, passage in ordered {
     invariant every speaker: Name {
@@ -121,9 +124,10 @@ fn join(ordered: [Turn], notes: Timeline, speeches: ProofOnly<[Speech]>) -> List
     }
 
     invariant every turn in turns { is_excerpt(turn, pieces_of(speeches, turn.speaker)) }
-    invariant every i in 1..turns.size { comes_next(turns[i - 1], turns[i], speeches) }
+    invariant every i in 1..turns.size { comes_next(turns[i - 1], turns[i], speeches, notes) }
+    invariant every turn in turns { makes_way_for_notes(turn, speeches, notes) }
     invariant every turn in turns { turn.rank == rank(speeches, turn.speaker) }
-    invariant is_in_order(turns) and is_only_cut_by_others(turns)
+    invariant is_in_order(turns) and is_only_cut_by_others(turns, notes)
     invariant has_latest(latest, turns)
     invariant every speaker: Name {
       match latest.get(speaker) {
@@ -141,7 +145,7 @@ fn join(ordered: [Turn], notes: Timeline, speeches: ProofOnly<[Speech]>) -> List
     proof follows_own(ordered, index)
     if latest.get(passage.speaker) is some(own)
         and not (turns.get(own + 1) is some(next) and has_come_in(next, passage))
-        and not has_note_between(notes, turns[own].at, passage.due) {
+        and not has_note_between(timeline, turns[own].at, passage.due) {
       spec before = turns
       turns[own].symbols.extend(passage.symbols)
       prove every speaker: Name {
@@ -150,6 +154,10 @@ fn join(ordered: [Turn], notes: Timeline, speeches: ProofOnly<[Speech]>) -> List
         last_turn_grows(before, turns, own, passage, speaker)
       }
     } else {
+      prove if turns.last() is some(last) { comes_next(last, passage, speeches, notes) } by {
+        cases turns.last()?.speaker == passage.speaker
+      }
+
       latest[passage.speaker] = turns.size
       turns.push(passage)
     }
@@ -164,8 +172,12 @@ fn has_come_in(other: Turn, passage: Turn) -> Bool {
 }
 
 // A note loses a tie, both with the turn that began at `start` and with the passage that's `due`.
-fn has_note_between(notes: Timeline, start: Millis, due: Millis) -> Bool {
-  start < due and notes.count(start, due - 1) > 0
+fn has_note_between(timeline: Timeline, start: Millis, due: Millis) -> Bool {
+  claim every notes: [Millis] {
+    if is_permutation(timeline.times, notes) { result == has_note(notes, start, due) }
+  }
+
+  start < due and timeline.count(start, due - 1) > 0
 }
 
 fn passages(speech: Speech, listed: Size) -> List<Turn> {
@@ -317,18 +329,28 @@ spec fn is_excerpt(turn: Turn, pieces: [Piece]) -> Bool {
 
 // Even the last passage of the earlier turn first began before the later turn, so no turn runs past
 // a place where another was due.
-spec fn comes_next(earlier: Turn, later: Turn, speeches: [Speech]) -> Bool {
+spec fn comes_next(earlier: Turn, later: Turn, speeches: [Speech], notes: [Millis]) -> Bool {
   last_due = first_began(pieces_of(speeches, earlier.speaker), end_of(earlier) - 1)
-  earlier.speaker != later.speaker
+  (earlier.speaker != later.speaker or has_note(notes, earlier.at, later.due))
     and is_before(earlier.at, earlier.rank, later.at, later.rank)
     and is_before(last_due, earlier.rank, later.at, later.rank)
 }
 
-spec fn is_only_cut_by_others(turns: [Turn]) -> Bool {
+// Nor does a turn run past a place where a note was due.
+spec fn makes_way_for_notes(turn: Turn, speeches: [Speech], notes: [Millis]) -> Bool {
+  not has_note(notes, turn.at, first_began(pieces_of(speeches, turn.speaker), end_of(turn) - 1))
+}
+
+spec fn has_note(notes: [Millis], from: Int, before: Int) -> Bool {
+  any at in notes { from <= at < before }
+}
+
+spec fn is_only_cut_by_others(turns: [Turn], notes: [Millis]) -> Bool {
   every j in 0..turns.size {
     every i in 0..j {
       turns[i].speaker != turns[j].speaker
         or is_before(turns[i + 1].at, turns[i + 1].rank, turns[j].due, turns[j].rank)
+        or has_note(notes, turns[i].at, turns[j].due)
     }
   }
 }

@@ -19,10 +19,17 @@ pub spec fn never_goes_back(pieces: [Piece]) -> Bool {
 }
 
 // Of two symbols in different turns, the one that's printed first was typed first.
-pub proof fn printed_as_typed(speeches: [Speech], i: Size, a: Size, j: Size, b: Size) {
+pub proof fn printed_as_typed(
+  speeches: [Speech],
+  notes: [Millis],
+  i: Size,
+  a: Size,
+  j: Size,
+  b: Size,
+) {
   require has_each_speaker_once(speeches)
 
-  spec turns = arrange(speeches)
+  spec turns = arrange(speeches, notes)
 
   require i < j < turns.size, a < turns[i].symbols.size, b < turns[j].symbols.size
   require not is_blank(turns[i].symbols[a])
@@ -37,7 +44,7 @@ pub proof fn printed_as_typed(speeches: [Speech], i: Size, a: Size, j: Size, b: 
 
   earlier = turns[i].position + a
   later = turns[j].position + b
-  order_carries(turns, speeches, i, j)
+  order_carries(turns, speeches, notes, i, j)
   began_once(first, end_of(turns[i]) - 1)
   began_ascends(first, earlier, end_of(turns[i]) - 1)
   began_ascends(second, turns[j].position, later)
@@ -50,10 +57,10 @@ pub proof fn printed_as_typed(speeches: [Speech], i: Size, a: Size, j: Size, b: 
 }
 
 // A piece that begins a line was typed no later than any turn that's printed below it began.
-pub proof fn line_starts_in_order(speeches: [Speech], i: Size, a: Size, j: Size) {
+pub proof fn line_starts_in_order(speeches: [Speech], notes: [Millis], i: Size, a: Size, j: Size) {
   require has_each_speaker_once(speeches)
 
-  spec turns = arrange(speeches)
+  spec turns = arrange(speeches, notes)
 
   require i < j < turns.size, a < turns[i].symbols.size
 
@@ -64,19 +71,19 @@ pub proof fn line_starts_in_order(speeches: [Speech], i: Size, a: Size, j: Size)
 
   claim pieces[start].at <= turns[j].at
 
-  order_carries(turns, speeches, i, j)
+  order_carries(turns, speeches, notes, i, j)
   first_began_ascends(pieces, start, end_of(turns[i]) - 1)
 }
 
 // What holds of two turns in a row holds of any two, except that they may have the same speaker.
-proof fn order_carries(turns: [Turn], speeches: [Speech], i: Size, j: Size) {
-  require every k in 1..turns.size { comes_next(turns[k - 1], turns[k], speeches) }
+proof fn order_carries(turns: [Turn], speeches: [Speech], notes: [Millis], i: Size, j: Size) {
+  require every k in 1..turns.size { comes_next(turns[k - 1], turns[k], speeches, notes) }
   require i < j < turns.size
 
   spec last_due = first_began(pieces_of(speeches, turns[i].speaker), end_of(turns[i]) - 1)
   claim is_before(last_due, turns[i].rank, turns[j].at, turns[j].rank)
 
-  if j > i + 1 { order_carries(turns, speeches, i, j - 1) }
+  if j > i + 1 { order_carries(turns, speeches, notes, i, j - 1) }
 }
 
 proof fn began_once(pieces: [Piece], i: Size) {
