@@ -73,6 +73,41 @@ pub fn Call.speeches(self) -> List<Speech> {
     speech.pieces == pieces_for(@inboxes[speech.speaker], times_of_others(@inboxes, speech.speaker))
   }
 
+  everyone = @timeline()
+  @inboxes.map((speaker, inbox) => Speech { speaker, pieces: replay(inbox, everyone) })
+}
+
+// What each speaker changed after a reply, in the header's order.
+pub fn Call.notes(self) -> List<Note> {
+  // A note comes from its own speaker's keystrokes, and only others' keys can make a reply.
+  claim every note in result { quotes_its_speaker(note, @inboxes) }
+  claim every speaker, inbox in @inboxes {
+    changes.hides_nothing(
+      result,
+      speaker,
+      inbox.events(),
+      stretches_for(inbox, times_of_others(@inboxes, speaker)),
+    )
+  }
+
+  everyone = @timeline()
+  var notes = List<Note>()
+  for speaker, inbox in @inboxes { notes.append(notes_on(speaker, inbox, everyone)) }
+  notes
+}
+
+// How many keystrokes were left out for being numbered after a hang-up, for each speaker who has
+// any.
+pub fn Call.after_hang_ups(self) -> List<(Name, Int)> {
+  @inboxes.map((speaker, inbox) => (speaker, inbox.count_after_hang_up())).filter(it => it.1 > 0)
+}
+
+// When everyone's keys were pressed.
+fn Call.timeline(self) -> Timeline {
+  claim every speaker, inbox in @inboxes {
+    is_permutation(result.times, inbox.times_pressed() + times_of_others(@inboxes, speaker))
+  }
+
   everyone = Timeline(@key_times())
   prove every speaker, inbox in @inboxes {
     is_permutation(everyone.times, inbox.times_pressed() + times_of_others(@inboxes, speaker))
@@ -85,31 +120,7 @@ pub fn Call.speeches(self) -> List<Speech> {
     )
   }
 
-  @inboxes.map((speaker, inbox) => Speech { speaker, pieces: replay(inbox, everyone) })
-}
-
-// What each speaker changed after a reply, in the header's order.
-pub fn Call.notes(self) -> List<Note> {
-  everyone = Timeline(@key_times())
-  var notes = List<Note>()
-  for speaker, inbox in @inboxes {
-    own = Timeline(inbox.key_times())
-    notes.append(
-      changes.find(
-        speaker,
-        inbox.events(),
-        (start, end) => pauses.has_reply(start, end, own, everyone),
-      )
-    )
-  }
-
-  notes
-}
-
-// How many keystrokes were left out for being numbered after a hang-up, for each speaker who has
-// any.
-pub fn Call.after_hang_ups(self) -> List<(Name, Int)> {
-  @inboxes.map((speaker, inbox) => (speaker, inbox.count_after_hang_up())).filter(it => it.1 > 0)
+  everyone
 }
 
 fn Call.key_times(self) -> List<Millis> {
@@ -146,6 +157,47 @@ fn replay(inbox: Inbox, everyone: Timeline) -> List<Piece> {
   }
 
   screen.replay(events, (start, end) => pauses.is_answered(start, end, own, everyone))
+}
+
+fn notes_on(speaker: Name, inbox: Inbox, everyone: Timeline) -> List<Note> {
+  claim every note in result { note.speaker == speaker }
+  claim every others: [Millis] {
+    if is_permutation(everyone.times, inbox.times_pressed() + others) {
+      changes.only_quotes(result, inbox.events(), stretches_for(inbox, others))
+        and changes.hides_nothing(result, speaker, inbox.events(), stretches_for(inbox, others))
+    }
+  }
+
+  own = Timeline(inbox.key_times())
+  events = inbox.events()
+  prove every others: [Millis] {
+    if is_permutation(everyone.times, inbox.times_pressed() + others) {
+      changes.stretches(events, (start, end) => pauses.has_reply(start, end, own, everyone))
+        == stretches_for(inbox, others)
+    }
+  } by {
+    prove is_permutation(everyone.times, own.times + others)
+    changes.same_replies(
+      events,
+      (start, end) => pauses.has_reply(start, end, own, everyone),
+      (start, end) => pauses.is_reply(others, start, end),
+    )
+  }
+
+  changes.find(speaker, events, (start, end) => pauses.has_reply(start, end, own, everyone))
+}
+
+spec fn stretches_for(inbox: Inbox, others: [Millis]) -> [Int] {
+  changes.stretches(inbox.events(), (start, end) => pauses.is_reply(others, start, end))
+}
+
+spec fn quotes_its_speaker(note: Note, inboxes: Map<Name, Inbox>) -> Bool {
+  inbox = inboxes.get(note.speaker) else return false
+  changes.only_quotes(
+    [note],
+    inbox.events(),
+    stretches_for(inbox, times_of_others(inboxes, note.speaker)),
+  )
 }
 
 spec fn pieces_for(inbox: Inbox, others: [Millis]) -> [Piece] {

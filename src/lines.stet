@@ -33,11 +33,16 @@ pub fn to_read(text: Str) -> List<Text> {
 }
 
 pub spec fn readable_lines(text: [u8]) -> [Text] {
-  text.parts('\n').filter_map(line => words_on(line))
+  text.parts('\n').flat_map(line => words_on(line))
 }
 
-pub spec fn words_on(line: [u8]) -> Text? {
-  if line.utf8() is some(text) and unicode.trim(text).size > 0 { unicode.trim(text) } else { none }
+// No real text is over the size limit, but a proof's can be.
+pub spec fn words_on(line: [u8]) -> [Text] {
+  if line.utf8() is some(text) and text.size <= Size.max_items() and unicode.trim(text).size > 0 {
+    [unicode.trim(text)]
+  } else {
+    []
+  }
 }
 
 pub spec fn spelling(symbol: Symbol) -> [u8] {

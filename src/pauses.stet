@@ -57,7 +57,19 @@ pub spec fn is_answer(others: [Millis], start: Int, end: Int) -> Bool {
 }
 
 pub fn has_reply(start: Millis, end: Millis, own: Timeline, everyone: Timeline) -> Bool {
+  claim never panics
+  claim terminates
+  claim every others: [Millis] {
+    if is_permutation(everyone.times, own.times + others) { result == is_reply(others, start, end) }
+  } by {
+    others_are_the_rest(everyone.times, own.times, others, start, end)
+  }
+
   end - start >= shortest_reply_ms and everyone.count(start, end) > own.count(start, end)
+}
+
+pub spec fn is_reply(others: [Millis], start: Int, end: Int) -> Bool {
+  end - start >= 2000 and others.any(at => start <= at <= end)
 }
 
 spec fn count_between(times: [Millis], first: Int, last: Int) -> Int {

@@ -128,6 +128,12 @@ pub spec fn left_standing(events: [Event]) -> [Symbol] {
   after_event(left_standing(events[..events.size - 1]), last)
 }
 
+// The same, starting from some text.
+pub spec fn applied(text: [Symbol], events: [Event]) -> [Symbol] {
+  last = events.last() else return text
+  after_event(applied(text, events[..events.size - 1]), last)
+}
+
 spec fn after_event(text: [Symbol], event: Event) -> [Symbol] {
   match event {
     :gap(gap, _) => text + [:mark(gap)]
@@ -218,6 +224,12 @@ pub proof fn marks_are_permanent(before: [Event], gap: Gap, at: Millis, after: [
   if after.size > 0 {
     marks_are_permanent(before, gap, at, after[..after.size - 1])
   }
+}
+
+pub proof fn carries_on(before: [Event], after: [Event]) {
+  claim left_standing(before + after) == applied(left_standing(before), after)
+
+  if after.size > 0 { carries_on(before, after[..after.size - 1]) }
 }
 
 // The text has a mark for each gap, and no other marks.

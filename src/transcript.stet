@@ -165,7 +165,7 @@ spec fn printed_line(line: [u8]) -> [u8] {
 
 proof fn lines_are_printed(parts: [[u8]]) {
   claim parts.flat_map(line => printed_line(line))
-    == parts.filter_map(line => lines.words_on(line)).flat_map(line => "  " + line + "\n")
+    == parts.flat_map(line => lines.words_on(line)).flat_map(line => "  " + line + "\n")
 
   if parts.size > 0 { lines_are_printed(parts[..parts.size - 1]) }
 }
