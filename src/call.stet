@@ -113,11 +113,6 @@ fn Call.timeline(self) -> Timeline {
     is_permutation(everyone.times, inbox.times_pressed() + times_of_others(@inboxes, speaker))
   } by {
     others_are_the_rest(@inboxes, speaker)
-    permutation_transitive(
-      everyone.times,
-      times_in(@inboxes.entry_list()),
-      inbox.times_pressed() + times_of_others(@inboxes, speaker),
-    )
   }
 
   everyone

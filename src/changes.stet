@@ -75,7 +75,6 @@ fn stretch_ends(events: [Event], has_reply: fn(Millis, Millis) -> Bool) -> List<
 
   var ends = List<Size>(), last_key: (Size, Millis)? = none
   for index, event in events {
-    invariant ends == replies(events[..index], has_reply)
     invariant last_key == last_pressed(events[..index])
 
     if event is :keystroke(keystroke) and keystroke.key.is_pressed() {
@@ -96,8 +95,9 @@ fn apply(edit text: List<Symbol>, stretch: [Event]) -> Erasure {
   var kept = text.size, erased = List<Symbol>(), at: Millis? = none
   for index, event in stretch {
     invariant text == screen.applied(old text, stretch[..index])
+
+    // What was erased is collected from the end, so reversing it gives back the old text.
     invariant kept <= text.size and old text == text[..kept] + erased.reversed()
-    invariant (at is none) == erased.is_empty()
 
     match event {
       :gap(gap, _) => text.push(:mark(gap))

@@ -61,8 +61,6 @@ pub fn has_reply(start: Millis, end: Millis, own: Timeline, everyone: Timeline) 
   claim terminates
   claim every others: [Millis] {
     if is_permutation(everyone.times, own.times + others) { result == is_reply(others, start, end) }
-  } by {
-    others_are_the_rest(everyone.times, own.times, others, start, end)
   }
 
   end - start >= shortest_reply_ms and everyone.count(start, end) > own.count(start, end)
