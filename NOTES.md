@@ -55,7 +55,8 @@
   place, even inside a word.
 - Was runs to the end of the text as it stood at the reply. Now is the text as it stands when the next
   reply's pause begins, or the typing ends, cut to as many lines as Was has. Blank lines don't count.
-- There's no note if Was has no lines, or reads the same as Now once each line is trimmed.
+- There's no note if Was has no lines, or reads the same as Now once each line is trimmed. So there's
+  none for erasing just a space at the very place where the quotes start.
 - A mark for keys lost in a pause wasn't standing when the pause began. A missing hang-up's mark is
   part of the text when the typing ends. Lost backspaces aren't guessed at.
 - A note has the time of the first backspace that erased any text that had the reply, Enters included,

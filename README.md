@@ -13,7 +13,8 @@ Build it with `stet build`, which writes `tmp/main`.
     tmp/main decode tmp/sunday.call > tmp/sunday.txt
 
 Both commands read standard input if no file is named. `encode --copies N` repeats each keystroke in
-N later packets (0 to 9, and 2 by default).
+N later packets (0 to 9, and 2 by default). `decode --changes` adds notes that show what was
+[changed after a reply](#changes-after-a-reply).
 
 A packet is one line, so you can lose some by deleting lines. `sed 95,96d` changes nothing in the
 transcript, but seven in a row are too many:
@@ -75,8 +76,41 @@ false start followed no Enter, or the erasing went on into the words of the line
 Nor can it always tell a finished turn from a hunt for a key. A quicker or one-key reply can still
 leave turns joined, and a reply during a hunt for a key can split a word.
 
-The transcript shows only what was left standing, even if erased words had been answered. If Ann asks
-"Monday?", Edith says "Yes", and Ann changes it to "Friday?", nothing shows what Edith agreed to.
+## Changes after a reply
+
+Turns show only what was left standing. If Ann asks "Come on Monday?", Edith says "Yes", and Ann changes
+it to "Friday?", they have Edith agreeing to Friday. `decode --changes` shows what she really agreed to:
+
+    tmp/main encode examples/monday.typing | tmp/main decode --changes
+
+```text
+Ann (0:00)
+  Come on Friday?
+
+Edith (0:05)
+  Yes
+
+Ann changed this after a reply (0:09)
+  Was: Come on Monday?
+  Now: Come on Friday?
+
+Edith (0:15)
+  Oh
+```
+
+A **reply** is a speaker's pause of 2 seconds or more in which anyone else pressed a key, even just one.
+Pauses and keys are counted as for turns. All the text that stood when the pause began has had the reply.
+
+A **change** is erasing any of that text before the speaker's next reply, or the end of their typing.
+Erasing a space counts, and erasing only Enters doesn't. All the erasing in that stretch makes one note,
+unless the words read the same afterward. The note comes in as someone else's turn would, when the erasing
+began. NOTES.md says just where its quotes start and end.
+
+- A reply isn't seen if the speaker never paused for 2 seconds around it.
+- An erased false start can get a harmless note.
+- Lost backspaces aren't guessed at, so a change that was lost shows only as `[text lost]`.
+- Someone who never presses Enter, and changes the end of every turn, is quoted at greater length each
+  time.
 
 ## Timed typing
 
@@ -154,16 +188,16 @@ line that was cut short, is only a damaged packet. `decode` exits with 1, and th
 - Wherever turns are cut, those under a speaker's name hold all of that text, in order, and nothing
   else, apart from dropping blanks at its very start. A mark is never dropped.
 
-**Turns,** over the same stretch:
+**Turns,** over the same stretch, with or without notes among them:
 
 - Pauses are measured between a speaker's keys that arrived, and one is answered exactly when the rule
   under "Turns" says so, given the other speakers' keys that arrived.
 - Only the call's speakers have turns. A turn begins only where that section says one can, at the first
   thing to read, and has its time, unless the speaker's clock had gone back.
 - Turns are in the order that they began, and a tie goes to the speaker who is listed first. No turn
-  runs on past a place where another was due to come in, except with a correction.
-- A correction stays in its turn. It only begins a new one if someone else had come in before the
-  erased text was typed. NOTES.md says what counts as a correction, and how far it runs.
+  runs on past a place where another, or a note, was due to come in, except with a correction.
+- A correction stays in its turn. It only begins a new one if someone else or a note had come in before
+  the erased text was typed. NOTES.md says what counts as a correction, and how far it runs.
 - A line that's begun after Enter never starts above a turn that had already begun, whatever false
   starts were erased, so long as the speaker's earlier words were left alone. That goes for an Enter
   that arrived, and the line starts at its first thing to read, which may be a mark.
@@ -171,11 +205,22 @@ line that was cut short, is only a damaged packet. `decode` exits with 1, and th
   they were typed. This is for calls in which nothing is erased or lost, no clock goes back, and each
   speaker ends with their only hang-up. Blanks at the start of a reply can stay in the turn before.
 
-**Printing,** from the turns to standard output:
+**Notes,** from the packets that were read to the quotes:
+
+- A pause is a reply exactly when the rule above says so, given the other speakers' keys that arrived.
+- Nothing that had a reply vanishes before the speaker's next reply, or the end of their typing. Apart
+  from Enters at its end, it's still there, or was retyped as lines that read the same, or is on the Was
+  lines of a note with that speaker's name. Following it from there through a whole call is only tested.
+- A note quotes its own speaker's text. Was is the end of that text as it stood at a reply. Now is the
+  text from the same place at the next reply or the end, cut to as many lines.
+
+**Printing,** from the turns and notes to standard output:
 
 - Each turn is printed under its speaker's name and its time, with its exact spaces and line breaks,
   apart from blank lines and spaces at the ends of a line. A mark that falls between two turns is
   repeated.
+- Each note is printed once, with its speaker's name, its time and all of its quotes. Turns and notes
+  are in order of time, and in a tie, turns go first. With no notes, it's just the usual turns.
 - The list of what's missing adds up each speaker's marks, and says "everything" by itself only for a
   mark that runs from their first keystroke to the end.
 - If `decode` exits with 0 or 1, it has printed one transcript and nothing else.
@@ -191,9 +236,11 @@ also take each packet that was read at its word, so a damaged number can still r
 - Writing and reading the saved call, which packets count as damaged, refusing a second header,
   reporting keystrokes after a hang-up, and the exit codes.
 - That there's just one packet for a speaker at a time, and none that's empty.
+- Where a note's quotes start, what time it has, the order of notes that tie, and that there's no note
+  where the rules call for none.
 - That the commands pass everything from each of the steps above to the next. The whole transcript is
-  compared with a simple model's, to the last space. The generated calls have emoji, accents, escapes,
-  ranges of time, and packets that are lost, late and repeated.
-- A call of a million keystrokes, through the built program.
+  compared with a simple model's, to the last space, with and without `--changes`. The generated calls
+  have emoji, accents, escapes, ranges of time, and packets that are lost, late and repeated.
+- Calls of a million keystrokes, through the built program, with and without `--changes`.
 
 Names and characters are checked as they're read, so that none can send control codes to a terminal.
