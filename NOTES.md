@@ -1,6 +1,9 @@
 # Notes
 
 ## Open questions
+- **Should erasing a space just where the quotes start make a note?** Ann types "not", has a reply, adds
+  " able", has another, and retypes that as "able". Her turn says "notable", but Was and Now are both
+  "able" once they're trimmed, so by the rule there's no note.
 - **Should a quote start later for someone who never presses Enter, and corrects the end of every turn?**
   Each correction erases the place where their text ended at that reply, so by the rule, each note
   quotes them from the last turn that they left alone, or else whole.
@@ -55,8 +58,7 @@
   place, even inside a word.
 - Was runs to the end of the text as it stood at the reply. Now is the text as it stands when the next
   reply's pause begins, or the typing ends, cut to as many lines as Was has. Blank lines don't count.
-- There's no note if Was has no lines, or reads the same as Now once each line is trimmed. So there's
-  none for erasing just a space at the very place where the quotes start.
+- There's no note if Was has no lines, or reads the same as Now once each line is trimmed.
 - A mark for keys lost in a pause wasn't standing when the pause began. A missing hang-up's mark is
   part of the text when the typing ends. Lost backspaces aren't guessed at.
 - A note has the time of the first backspace that erased any text that had the reply, Enters included,
