@@ -1,12 +1,9 @@
 # Notes
 
 ## Open questions
-- **Should erasing a space just where the quotes start make a note?** Ann types "not", has a reply, adds
-  " able", has another, and retypes that as "able". Her turn says "notable", but Was and Now are both
-  "able" once they're trimmed, so by the rule there's no note.
-- **Should a quote start later for someone who never presses Enter, and corrects the end of every turn?**
-  Each correction erases the place where their text ended at that reply, so by the rule, each note
-  quotes them from the last turn that they left alone, or else whole.
+- **With `--until`, should a loss that may have come after the time get a mark?** Ann types "Hi" at 0:01,
+  three keystrokes are lost, and her next is at 0:20. Nobody can tell whether they came before 0:08, so
+  by rule 3, `--until 0:08` marks them and counts all three, though they may belong to the later talk.
 
 ## Rules that must always hold
 1. Nothing that I typed once appears twice in the turns, however many copies of it arrive, and in
@@ -27,6 +24,8 @@
 11. A note quotes only what its own speaker's text really said.
 12. With `--changes`, the turns keep the same words, and a call with no notes prints just as it does
     without the option.
+13. With `--until`, nothing typed after that time is shown, or erases anything. The rules above hold
+    for the call as it stood then.
 
 ## Other rules
 - A backspace erases one character as a person sees it, such as a whole emoji. An accent or a skin tone
@@ -65,6 +64,10 @@
   but never an earlier one than its speaker's last note.
 - A note comes in just as someone else's turn would, so it can cut any speaker's turn, even its own
   speaker's. In a tie, turns go first, and then notes in their speakers' listed order.
+- With `--until`, a speaker's first keystroke that's too late, even a hang-up, becomes a hang-up at the
+  last millisecond that counts. So keystrokes lost just before it have a mark with that time, and later
+  losses have none. A speaker with no such keystroke reads as usual, with any missing hang-up's mark.
+- `--until` takes any number of hours.
 - A speaker of whom nothing arrived has one mark, at 0:00.
 - A speaker can type "[text lost]" too. Only real loss is listed at the end of the transcript.
 - The transcript leaves out blank lines, and spaces at either end of a line. It doesn't wrap lines.

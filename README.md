@@ -109,8 +109,10 @@ began. NOTES.md says just where its quotes start and end.
 - A reply isn't seen if the speaker never paused for 2 seconds around it.
 - An erased false start can get a harmless note.
 - Lost backspaces aren't guessed at, so a change that was lost shows only as `[text lost]`.
-- Someone who never presses Enter, and changes the end of every turn, is quoted at greater length each
-  time.
+- Changing only the spacing just where the quotes start makes no note, since they're trimmed. So "not",
+  a reply, " able" and another reply can become "notable" without one.
+- The quotes start no later for someone who never presses Enter, and corrects the end of every turn.
+  They're quoted at greater length each time.
 
 ## Timed typing
 
