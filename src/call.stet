@@ -58,6 +58,12 @@ pub fn Call.receive(edit self, packet: Packet) -> Receipt {
   receipt
 }
 
+// Leaves the call as it stood at `last`, as though everyone had hung up then. It forgets what came
+// later, so damage has to be reported first.
+pub fn Call.hang_up_at(edit self, last: Millis) {
+  for _, edit inbox in @inboxes { inbox.hang_up_at(last) }
+}
+
 pub fn Call.speeches(self) -> List<Speech> {
   claim result.map(speech => speech.speaker) == @inboxes.keys()
   claim turns.has_each_speaker_once(result)

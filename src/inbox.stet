@@ -35,6 +35,16 @@ pub fn Inbox.add(edit self, keystroke: Keystroke) -> Bool {
   true
 }
 
+// The lowest-numbered keystroke that's later than `last` becomes a hang-up, and those after it are
+// dropped, whatever their times. Any that were lost just before it may have been in time, so the
+// hang-up takes its number, which keeps their gap.
+pub fn Inbox.hang_up_at(edit self, last: Millis) {
+  first_late = @by_number.values().filter(it => it.at > last).map(it => it.number).min() else return
+  @by_number.retain((number, _) => number < first_late)
+  @by_number[first_late] = Keystroke { number: first_late, at: last, key: :hang_up }
+  @hang_up = min(@hang_up else first_late, first_late)
+}
+
 // Such a keystroke is damage, and is treated as though it never arrived.
 pub fn Inbox.is_after_hang_up(self, number: Int) -> Bool {
   claim result

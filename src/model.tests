@@ -45,6 +45,23 @@ pub fn transcript(arrived: [Heard], shows_changes: Bool = false) -> Text {
   blocks.join("\n")
 }
 
+// Everyone who's still typing at the end of this second hangs up then.
+pub fn until(arrived: [Heard], second: Int) -> List<Heard> {
+  arrived.map(heard => {
+    var keystrokes = List<Keystroke>()
+    for keystroke in up_to_hang_up(heard).keystrokes {
+      if keystroke.at / 1000 > second {
+        keystrokes.push(Keystroke { ..keystroke, at: second * 1000 + 999, key: :hang_up })
+        break
+      }
+
+      keystrokes.push(keystroke)
+    }
+
+    Heard { name: heard.name, keystrokes }
+  })
+}
+
 fn up_to_hang_up(heard: Heard) -> Heard {
   first = heard.keystrokes.find_where(it => it.key == :hang_up) else return heard
   Heard { name: heard.name, keystrokes: heard.keystrokes[..first + 1] }
