@@ -3,6 +3,7 @@ import ./keys { Key, Keystroke, Name }
 import ./model { Heard }
 import ./packets { Packet }
 import ./screen { Gap, Pause, Piece }
+import ./until { Until }
 
 fn typed(at: Millis, text: Str) -> List<Piece> {
   text.char_list().map(c => {
@@ -110,6 +111,26 @@ expect clock(3_605_000) == "1:00:05"
 expect clock(7_199_999) == "1:59:59"
 expect clock(7_260_000) == "2:01:00"
 expect clock(90_600_000) == "25:10:00"
+
+test "any heading's time can be given to --until, and takes just the rest of that second" (
+  drawn: Millis,
+) {
+  for at in [drawn, drawn % 3_600_000, drawn % 360_000_000] {
+    given = Until.read(clock(at)) else panic("a heading's time is refused")
+    expect given.last == min(at - at % 1000 + 999, (1 << 53) - 1)
+  }
+}
+
+// It tries every text of up to seven characters, from the few that matter.
+test "--until takes no other spelling of a time" {
+  var texts: List<Text> = [""]
+  for _ in 0..7 {
+    texts = texts.flat_map(text => ["0", "5", "6", ":"].map(next => "{text}{next}"))
+    for text in texts {
+      if Until.read(text) is some(given) { expect clock(given.last) == text }
+    }
+  }
+}
 
 test "a speaker has only lost everything if nothing of theirs arrived" {
   ann = Speech { speaker: "Ann", pieces: typed(61_000, "a") + lost(61_000, 1, none) }
