@@ -5,6 +5,7 @@ import ./call_file
 import ./packets
 import ./transcript
 import ./typing
+import ./until { Until }
 
 // Turns timed typing into a saved live text call, and a saved call into a transcript.
 data Options { command: Command }
@@ -19,9 +20,11 @@ data Encode {
 
 data Decode {
   changes: Bool,  // add notes that quote what was changed after a reply
+  until: Until?,  // print the call as it stood at this time, such as 0:08 or 1:02:03
 }
 
 Options is cli.Cli { command as "COMMAND" }
+Decode is cli.Cli { until as "--until TIME" }
 
 const exit_damaged: u8 = 1
 const exit_bad_input: u8 = 2
@@ -46,9 +49,9 @@ fn encode(input: Path?, copies: packets.Copies) -> u8 {
 
 // A damaged packet is as good as a lost one, so it's reported, and the rest of the call is still
 // read.
-fn decode(input: Path?, shows_changes: Bool) -> u8 {
+fn decode(input: Path?, shows_changes: Bool, end: Until?) -> u8 {
   claim if succeeds and result <= 1 {
-    any transcript.write returned text { io.printed() == text }
+    any transcript.write returned text { io.printed() == transcript.label(text, end) }
   }
 
   var reader = io.reader_or_stdin(input), line_number = 1, exit_code: u8 = 0
@@ -75,8 +78,9 @@ fn decode(input: Path?, shows_changes: Bool) -> u8 {
       io.report(exit_damaged, "livetext: {name}: left out {keystrokes} numbered after the hang-up")
   }
 
+  if end is some(given) { receiver.hang_up_at(given.last) }
   notes = if shows_changes { receiver.notes() } else { [] }
-  text = transcript.write(receiver.speeches(), notes)
+  text = transcript.label(transcript.write(receiver.speeches(), notes), end)
   io.with_stdout(add => add(text)) catch e { return report_lost_output(e) }
   exit_code
 }
@@ -93,7 +97,7 @@ fn report_lost_output(error: io.Error) -> u8 {
 fn run(command: Command) -> u8 {
   match command {
     :encode(file, settings) => encode(file?.path(), settings.copies)
-    :decode(file, settings) => decode(file?.path(), settings.changes)
+    :decode(file, settings) => decode(file?.path(), settings.changes, settings.until)
   }
 }
 

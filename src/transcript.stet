@@ -5,6 +5,7 @@ import ./keys { Millis }
 import ./lines { mark, spelling }
 import ./screen { Gap, Piece, Symbol }
 import ./turns { Speech, Turn }
+import ./until { Until }
 
 const explanation = """
   {mark} shows where typing never arrived. Corrections may have been lost
@@ -39,6 +40,13 @@ pub fn write(speeches: [Speech], notes: [Note] = []) -> Text {
   losses = speeches.filter_map(speech => describe_loss(speech))
   if not losses.is_empty() { blocks.push(explanation + losses.join("")) }
   blocks.join("\n")
+}
+
+// A part of a call says so on its first line, so that nobody takes it for the whole.
+pub fn label(take text: Text, end: Until?) -> Text {
+  given = end else return text
+  first_line = "The call until {given.written}\n"
+  if text.is_empty() { first_line } else { "{first_line}\n{text}" }
 }
 
 // The sort has to be stable, so that in a tie turns go first, and then notes in the order given.

@@ -15,6 +15,10 @@ grep '^  ' whole | cmp - expected
 "$PROGRAM" encode typing | awk -F '"' 'NR == 1 || sent[$4]++ % 3 == 0' | "$PROGRAM" decode > repaired
 cmp whole repaired
 
+# The first 18,000 lines take 50 hours.
+"$PROGRAM" encode typing | "$PROGRAM" decode --until 49:59:59 > part
+{ printf 'The call until 49:59:59\n\n'; sed '/^  Line 17999 /q' whole; } | cmp - part
+
 # A million keystrokes in turns of two, among so many people that each pause spans 100,000 keys.
 awk 'BEGIN { for (i = 0; i < 500000; i++) printf "%d P%d: ok\n", i, i % 50000 }' > typing
 awk 'BEGIN { for (i = 0; i < 500000; i++) printf "P%d\n", i % 50000 }' > expected
