@@ -3,7 +3,7 @@
 part replies, new_lines, proofs/call
 
 import ./changes { Note }
-import ./inbox { Inbox, nothing_counts_twice }
+import ./inbox { Inbox, is_cut_at, nothing_counts_twice }
 import ./keys { Keystroke, Millis, Name }
 import ./packets { Packet }
 import ./pauses { Timeline }
@@ -61,6 +61,10 @@ pub fn Call.receive(edit self, packet: Packet) -> Receipt {
 // Leaves the call as it stood at `last`, as though everyone had hung up then. It forgets what came
 // later, so damage has to be reported first.
 pub fn Call.hang_up_at(edit self, last: Millis) {
+  claim @inboxes.keys() == (old @inboxes).keys()
+  claim every speaker, after in @inboxes { is_cut_at(after, (old @inboxes)[speaker], last) }
+  claim @has_nothing_after(last)
+
   for _, edit inbox in @inboxes { inbox.hang_up_at(last) }
 }
 
@@ -186,6 +190,13 @@ fn notes_on(speaker: Name, inbox: Inbox, everyone: Timeline) -> List<Note> {
   }
 
   changes.find(speaker, events, (start, end) => pauses.has_reply(start, end, own, everyone))
+}
+
+// Rule 13 in NOTES.md: there's no later keystroke to show, to erase with or to answer a pause.
+pub spec fn Call.has_nothing_after(self, last: Millis) -> Bool {
+  every _, inbox in @inboxes {
+    every _, keystroke in inbox.by_number { keystroke.at <= last }
+  }
 }
 
 spec fn stretches_for(inbox: Inbox, others: [Millis]) -> [Int] {

@@ -39,6 +39,9 @@ pub fn Inbox.add(edit self, keystroke: Keystroke) -> Bool {
 // dropped, whatever their times. Any that were lost just before it may have been in time, so the
 // hang-up takes its number, which keeps their gap.
 pub fn Inbox.hang_up_at(edit self, last: Millis) {
+  claim is_cut_at(self, old self, last)
+  claim every _, keystroke in @by_number { keystroke.at <= last }
+
   first_late = @by_number.values().filter(it => it.at > last).map(it => it.number).min() else return
   @by_number.retain((number, _) => number < first_late)
   @by_number[first_late] = Keystroke { number: first_late, at: last, key: :hang_up }
@@ -145,6 +148,20 @@ pub spec fn Inbox.times_pressed(self) -> [Millis] {
   @by_number.values()
     .filter(keystroke => keystroke.key is not :hang_up and not @is_after_hang_up(keystroke.number))
     .map(keystroke => keystroke.at)
+}
+
+// Keystrokes are kept up to the first that's too late, which is now a hang-up. Nothing is added.
+pub spec fn is_cut_at(after: Inbox, before: Inbox, last: Millis) -> Bool {
+  (every number, _ in after.by_number { before.by_number.has(number) })
+    and every number, keystroke in before.by_number {
+      if (any earlier, it in before.by_number { earlier < number and it.at > last }) {
+        not after.by_number.has(number)
+      } else if keystroke.at > last {
+        after.by_number.get(number) is some(it) and it.at == last and it.key is :hang_up
+      } else {
+        after.by_number.get(number) == keystroke
+      }
+    }
 }
 
 spec fn is_ascending(keystrokes: [Keystroke]) -> Bool {

@@ -1,6 +1,7 @@
 import cli
 import io
 import system
+import ./call { Call }
 import ./call_file
 import ./packets
 import ./transcript
@@ -53,6 +54,18 @@ fn decode(input: Path?, shows_changes: Bool, end: Until?) -> u8 {
   claim if succeeds and result <= 1 {
     any transcript.write returned text { io.printed() == transcript.label(text, end) }
   }
+
+  // Neither the turns nor the notes can come from a key that's too late.
+  claim before Call.speeches(heard) {
+    if end is some(given) { heard.has_nothing_after(given.last) }
+  }
+
+  claim before Call.notes(heard) {
+    if end is some(given) { heard.has_nothing_after(given.last) }
+  }
+
+  // The call is only ever cut short at the time that was given.
+  claim before Call.hang_up_at(_, last) { end is some(given) and last == given.last }
 
   var reader = io.reader_or_stdin(input), line_number = 1, exit_code: u8 = 0
   header = reader.read_line() else return io.report(exit_bad_input, "livetext: the call is empty")

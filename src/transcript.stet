@@ -44,6 +44,12 @@ pub fn write(speeches: [Speech], notes: [Note] = []) -> Text {
 
 // A part of a call says so on its first line, so that nobody takes it for the whole.
 pub fn label(take text: Text, end: Until?) -> Text {
+  claim match end {
+    none => result == old text
+    some(given) if (old text).size == 0 => result == "The call until " + given.written + "\n"
+    some(given) => result == "The call until " + given.written + "\n\n" + old text
+  }
+
   given = end else return text
   first_line = "The call until {given.written}\n"
   if text.is_empty() { first_line } else { "{first_line}\n{text}" }
@@ -192,7 +198,7 @@ spec fn rest_lost(piece: Piece) -> [u8] {
 }
 
 // M:SS for the first hour, and then H:MM:SS, rounded down.
-spec fn elapsed(ms: Int) -> [u8] {
+pub spec fn elapsed(ms: Int) -> [u8] {
   hours = ms / 3_600_000
   minutes = ms % 3_600_000 / 60_000
   seconds = zero_padded(ms % 60_000 / 1000, 2)
