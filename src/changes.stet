@@ -94,6 +94,7 @@ fn apply(edit text: List<Symbol>, stretch: [Event]) -> Erasure {
 
   var kept = text.size, erased = List<Symbol>(), at: Millis? = none
   for index, event in stretch {
+    // The text is just what the screen would show after the events so far.
     invariant text == screen.applied(old text, stretch[..index])
 
     // What was erased is collected from the end, so reversing it gives back the old text.

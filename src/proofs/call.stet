@@ -12,7 +12,6 @@ proof fn others_are_the_rest(inboxes: Map<Name, Inbox>, speaker: Name) {
     before = entries[..i]
     after = entries[i + 1..]
     prove entries == before + [entries[i]] + after
-    filter_all(after, entry => entry.key != speaker)
     prove entries.filter(entry => entry.key != speaker) == before + after
   }
 }
