@@ -14,7 +14,8 @@ Build it with `stet build`, which writes `tmp/main`.
 
 Both commands read standard input if no file is named. `encode --copies N` repeats each keystroke in
 N later packets (0 to 9, and 2 by default). `decode --changes` adds notes that show what was
-[changed after a reply](#changes-after-a-reply).
+[changed after a reply](#changes-after-a-reply), and `decode --until TIME` prints only
+[the call up to that time](#part-of-a-call).
 
 A packet is one line, so you can lose some by deleting lines. `sed 95,96d` changes nothing in the
 transcript, but seven in a row are too many:
@@ -113,6 +114,34 @@ began. NOTES.md says just where its quotes start and end.
   a reply, " able" and another reply can become "notable" without one.
 - The quotes start no later for someone who never presses Enter, and corrects the end of every turn.
   They're quoted at greater length each time.
+
+## Part of a call
+
+To show someone the start of a call without the talk that came after it, print it as it stood at a
+given time:
+
+    tmp/main encode examples/monday.typing | tmp/main decode --until 0:08
+
+```text
+The call until 0:08
+
+Ann (0:00)
+  Come on Monday?
+
+Edith (0:05)
+  Yes
+```
+
+Write the time exactly as a heading shows it, such as `0:08` or `1:02:03`. Anything else, such as `8`,
+`05:00` or `75:00`, is refused. The first line always gives the time, even if it's after the call's end.
+
+The call reads as though everyone had hung up at the end of that second, even inside a word. So `0:08`
+takes a key at 8.999 seconds, but not one at 9. With `--changes`, notes come only from the keys that count.
+
+- Words that were erased later still stand, so read the part before you show it.
+- If a speaker's clock goes back, their typing still ends before their first key that's too late.
+- A lost keystroke has no time. If it may have been early enough, it's marked and counted as missing.
+- The whole file is still checked, so damage after the time is reported too, with the same exit codes.
 
 ## Timed typing
 
@@ -216,6 +245,15 @@ line that was cut short, is only a damaged packet. `decode` exits with 1, and th
 - A note quotes its own speaker's text. Was is the end of that text as it stood at a reply. Now is the
   text from the same place at the next reply or the end, cut to as many lines.
 
+**With `--until`,** from the time that was given to the keystrokes that count:
+
+- A time that's accepted is written just as a heading shows it, and runs to the end of that second. That
+  goes for any time that a call can reach, up to 285,000 years.
+- Each speaker keeps just the keystrokes that arrived and are numbered before their first that's too
+  late, which becomes a hang-up. The lists above and below are then about those keystrokes.
+- `decode` makes no turn or note from a keystroke that's too late, and never cuts a call short at any
+  other time, or without the option.
+
 **Printing,** from the turns and notes to standard output:
 
 - Each turn is printed under its speaker's name and its time, with its exact spaces and line breaks,
@@ -225,7 +263,8 @@ line that was cut short, is only a damaged packet. `decode` exits with 1, and th
   are in order of time, and in a tie, turns go first. With no notes, it's just the usual turns.
 - The list of what's missing adds up each speaker's marks, and says "everything" by itself only for a
   mark that runs from their first keystroke to the end.
-- If `decode` exits with 0 or 1, it has printed one transcript and nothing else.
+- If `decode` exits with 0 or 1, it has printed one transcript and nothing else, apart from the first
+  line for `--until`. That has the time as it was given, and then a blank line if there's more.
 
 The proofs cover calls that finish. They don't rule out a crash, such as running out of memory. They
 also take each packet that was read at its word, so a damaged number can still repeat a letter.
@@ -240,9 +279,11 @@ also take each packet that was read at its word, so a damaged number can still r
 - That there's just one packet for a speaker at a time, and none that's empty.
 - Where a note's quotes start, what time it has, the order of notes that tie, and that there's no note
   where the rules call for none.
+- That `--until` accepts every time that a heading can show and any later one, and that damage is
+  reported as it is without the option.
 - That the commands pass everything from each of the steps above to the next. The whole transcript is
-  compared with a simple model's, to the last space, with and without `--changes`. The generated calls
+  compared with a simple model's, to the last space, with and without each option. The generated calls
   have emoji, accents, escapes, ranges of time, and packets that are lost, late and repeated.
-- Calls of a million keystrokes, through the built program, with and without `--changes`.
+- Calls of a million keystrokes, through the built program, with and without each option.
 
 Names and characters are checked as they're read, so that none can send control codes to a terminal.
