@@ -24,6 +24,11 @@ fn parse(text: Str) -> Until? {
     text == transcript.elapsed(given.last) and given.last % 1000 == 999
   }
 
+  // Only a time of some 285,000 years or more takes every key that there could be.
+  claim if result is some(given) and given.last == latest_key_ms {
+    value_of_digits(text.parts(':')[0], 10) >= 2_501_999_792
+  }
+
   (hours, minutes, seconds) = match text.split(':').list() {
     [m, ss] => (0, try unpadded(m), try two_digits(ss))
     [h, mm, ss] if h != "0" => (try unpadded(h), try two_digits(mm), try two_digits(ss))
