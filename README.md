@@ -200,74 +200,81 @@ line that was cut short, is only a damaged packet. `decode` exits with 1, and th
 
 ## What's proved
 
+Each list below covers one step. That the commands pass everything from one step to the next is only
+tested, as is reading the command line and the files.
+
+The proofs take each packet that was read at its word. So a damaged number can still repeat a letter, and
+a damaged time can make `--until` stop a speaker early, with no mark. The proofs don't rule out a crash,
+such as running out of memory.
+
 **Encoding,** from the keystrokes that were read to the packets that are about to be written:
 
-- Each keystroke is new in the first packet after it, and is repeated in as many more as `--copies`
-  says. A packet holds the keystrokes that are due in it, in order, and no others.
-- Packets are in order of time, and their numbers count up, as the decoder requires.
+- Each keystroke goes out in the first packet after it's pressed, and is repeated in as many more as
+  `--copies` says. A packet holds those keystrokes, in order, and no others.
+- Packets are in order of time, and the numbers in each count up, as the decoder requires.
 
 **Each speaker's text,** from the packets that were read to the turns:
 
-- A keystroke that's numbered after a hang-up that arrived is never applied, leaves no mark, and counts
-  in nobody's pauses. In the rest of these lists, it counts as never sent.
-- Each keystroke of which any copy arrived is applied exactly once, in the order of its number.
+- If a speaker's hang-up arrived, a keystroke that's numbered after it counts as never sent. It isn't
+  applied, leaves no mark, and counts in nobody's pauses.
+- Every other keystroke is applied exactly once, in the order of its number, if any copy of it arrived.
 - Each run of keystrokes that never arrived has one mark, and so does a missing hang-up. Nothing else
   has one.
 - No later keystroke removes a mark, or any of the text before it.
 - A packet changes none of another speaker's keystrokes, and a speaker's text comes from their own
   keystrokes alone.
-- Wherever turns are cut, those under a speaker's name hold all of that text, in order, and nothing
-  else, apart from dropping blanks at its very start. A mark is never dropped.
+- A speaker's turns hold all the text that they left standing, marks included, in order, and nothing
+  else. Only blanks (spaces and Enters) at its very start are dropped.
 
-**Turns,** over the same stretch, with or without notes among them:
+**The order of turns,** with or without notes among them:
 
-- Pauses are measured between a speaker's keys that arrived, and one is answered exactly when the rule
-  under "Turns" says so, given the other speakers' keys that arrived.
-- Only the call's speakers have turns. A turn begins only where that section says one can, at the first
-  thing to read, and has its time, unless the speaker's clock had gone back.
-- Turns are in the order that they began, and a tie goes to the speaker who is listed first. No turn
-  runs on past a place where another, or a note, was due to come in, except with a correction.
+- A pause is answered exactly when [Turns](#turns) says so, going by the keys that arrived.
+- Only the call's speakers have turns, and a turn begins only where [Turns](#turns) says that one can.
+  It has the time of its first thing to read, unless the speaker's clock had gone back.
+- Turns are in the order that they began, and a tie goes to the speaker who is listed first.
+- Once another turn or a note has begun, a turn ends at the next place where one can come in. Only a
+  correction carries it further.
 - A correction stays in its turn. It only begins a new one if someone else or a note had come in before
   the erased text was typed. NOTES.md says what counts as a correction, and how far it runs.
-- A line that's begun after Enter never starts above a turn that had already begun, whatever false
-  starts were erased, so long as the speaker's earlier words were left alone. That goes for an Enter
-  that arrived, and the line starts at its first thing to read, which may be a mark.
+- If an Enter arrived, the next line never starts above a turn that had already begun. That holds
+  whatever false starts were erased, so long as the speaker's earlier words were left alone. A line
+  starts at its first thing to read, which may be a mark.
 - When people take turns of two keys or more, a second or more apart, their words are in the order that
   they were typed. This is for calls in which nothing is erased or lost, no clock goes back, and each
   speaker ends with their only hang-up. Blanks at the start of a reply can stay in the turn before.
 
 **Notes,** from the packets that were read to the quotes:
 
-- A pause is a reply exactly when the rule above says so, given the other speakers' keys that arrived.
-- Nothing that had a reply vanishes before the speaker's next reply, or the end of their typing. Apart
-  from Enters at its end, it's still there, or was retyped as lines that read the same, or is on the Was
-  lines of a note with that speaker's name. Following it from there through a whole call is only tested.
+- A pause is a reply exactly when [Changes after a reply](#changes-after-a-reply) says so, going by the
+  keys that arrived.
+- Text that had a reply doesn't vanish unseen. At the speaker's next reply, or the end of their typing,
+  it's still there, or is on the Was lines of a note with that speaker's name. Following it from there
+  through a whole call is only tested.
+- That proof can overlook a change of spacing or line breaks. So the note for such a change, as when
+  "1 5" becomes "15", is only tested.
 - A note quotes its own speaker's text. Was is the end of that text as it stood at a reply. Now is the
   text from the same place at the next reply or the end, cut to as many lines.
 
 **With `--until`,** from the time that was given to the keystrokes that count:
 
-- A time that's accepted is written just as a heading shows it, and runs to the end of that second. That
-  goes for any time that a call can reach, up to 285,000 years.
-- Each speaker keeps just the keystrokes that arrived and are numbered before their first that's too
-  late, which becomes a hang-up. The lists above and below are then about those keystrokes.
-- `decode` makes no turn or note from a keystroke that's too late, and never cuts a call short at any
-  other time, or without the option.
+- A time that's accepted is written just as a heading shows it, and runs to the end of that second.
+- Each speaker hangs up at their first keystroke that arrived and is too late, and keeps all that came
+  before it. The other lists then hold for what's kept.
+- No keystroke with a later time is shown, or erases anything. But a lost keystroke has no time, so its
+  mark can be shown, even under the name of someone who only joined later.
+- A call is never cut short at any other time, or without the option.
 
 **Printing,** from the turns and notes to standard output:
 
 - Each turn is printed under its speaker's name and its time, with its exact spaces and line breaks,
-  apart from blank lines and spaces at the ends of a line. A mark that falls between two turns is
-  repeated.
+  apart from blank lines and spaces at the ends of a line. A turn that begins straight after a mark
+  repeats it.
 - Each note is printed once, with its speaker's name, its time and all of its quotes. Turns and notes
   are in order of time, and in a tie, turns go first. With no notes, it's just the usual turns.
-- The list of what's missing adds up each speaker's marks, and says "everything" by itself only for a
-  mark that runs from their first keystroke to the end.
-- If `decode` exits with 0 or 1, it has printed one transcript and nothing else, apart from the first
-  line for `--until`. That has the time as it was given, and then a blank line if there's more.
-
-The proofs cover calls that finish. They don't rule out a crash, such as running out of memory. They
-also take each packet that was read at its word, so a damaged number can still repeat a letter.
+- The list of what's missing adds up the keystrokes that each speaker's marks stand for. It says
+  "everything", with no time after it, only if nothing of theirs arrived.
+- If `decode` exits with 0 or 1, it has printed one transcript and nothing else. With `--until`, a line
+  with the time as it was given comes first, and then a blank line if there's more.
 
 ## What's only tested
 
@@ -281,9 +288,9 @@ also take each packet that was read at its word, so a damaged number can still r
   where the rules call for none.
 - That `--until` accepts every time that a heading can show and any later one, and that damage is
   reported as it is without the option.
-- That the commands pass everything from each of the steps above to the next. The whole transcript is
-  compared with a simple model's, to the last space, with and without each option. The generated calls
-  have emoji, accents, escapes, ranges of time, and packets that are lost, late and repeated.
+- The whole transcript, which is compared with a simple model's, to the last space, with and without
+  each option. The generated calls have emoji, accents, escapes, ranges of time, and packets that are
+  lost, late and repeated.
 - Calls of a million keystrokes, through the built program, with and without each option.
 
 Names and characters are checked as they're read, so that none can send control codes to a terminal.
