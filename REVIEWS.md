@@ -46,3 +46,63 @@ In the inputs, ` / ` separates lines of timed typing.
 
 I also saw the two limits that the owner has settled: a change of spacing where the quotes start, and
 quotes that grow with every turn (1,500 such turns print 29 MB, in 0.4 s).
+
+## 2027-01-07, at 65f8d0a: two bugs, which both print an answer above its question
+
+This review looked where the last one didn't, above all at the order of turns when erasing meets a loss.
+In the inputs, ` / ` separates lines of timed typing.
+
+### Bugs, worst first
+Both break NOTES.md's rule that, after a long pause, "the new text only counts as a correction if it
+follows the erasing by less than 3 seconds, and more than blanks were erased". README.md calls it proved
+that only such a correction carries a turn past someone else's. Both exit with 0.
+
+1. **If a loss has a backspace on each side, a later answer joins the turn before the loss.** Encode this,
+   and drop Edith's packets sent from 8 to 16 s, which loses her Enter and her "B":
+
+       0-2 Ann: Did you sleep?\n
+       4-6 Edith: Yess\b
+       8 Edith: \n
+       10-12 Ann: Any pain?\n
+       15 Edith: B
+       17-18 Edith: \bNo\n
+
+   - **Right:** Edith's "Yes[text lost]", Ann's "Any pain?", and then Edith's "[text lost]No" at 0:17. Her
+     last erasing was at 6 s, 11 seconds before "No", since "a backspace that stops at a mark erases
+     nothing". The program prints just that if either backspace is left out, the first with its extra "s".
+   - **Printed:** `Edith (0:04)` has "Yes[text lost]No", and "Any pain?" comes last, unanswered. So she
+     seems to say that she didn't sleep. `--changes` prints the same, with no note.
+2. **Erasing only a space that follows a mark does the same.** Encode `0-2 Ann: Did you sleep?\n /
+   4-5 Edith: Yes / 6 Edith: . / 9.5 Edith: \s / 11-13 Ann: Any pain?\n / 17-18 Edith: \bNo\n`, and drop
+   Edith's packets sent from 6 to 7 s, which loses only the full stop.
+   - **Right:** "No" below "Any pain?", at 0:17, since only a blank was erased. That's where it is when
+     nothing is lost.
+   - **Printed:** `Edith (0:04)` has "Yes[text lost]No", and "Any pain?" comes last. If that's meant,
+     NOTES.md doesn't say so.
+
+### Gaps for the owner to decide
+Each comes under a limit in README.md or a rule in NOTES.md, so none is counted as a bug.
+
+1. **Erasing a stray space can lift an answer above its question, with nothing lost.** `0-2 Ann: Did you
+   sleep?\n / 4-6 Edith: Yes\s / 10-12 Ann: Any pain?\n / 17-18 Edith: \b\sNo\n` reads "Yes No", and then
+   "Any pain?". Should erasing only a space count as a correction after an answered pause?
+2. **A false start can still count 50 seconds after it was erased.** `0-2 Ann: Did you sleep?\n /
+   4-5 Edith: Yes. / 9-10 Edith: \sI\b / 20-22 Ann: Any pain?\n / 60-61 Edith: \bNo\n` reads "Yes.No", and
+   then "Any pain?". Without the `I\b`, "No" is below its question. README.md allows this of a false start
+   that followed no Enter, though NOTES.md's 3 seconds seem to rule it out.
+3. **A loss can turn a whole question into a one-key reply.** Encode `0-2 Ann: Did you sleep?\n /
+   4-5 Edith: Yes / 7-11 Ann: Any pain? / 13-14 Edith: No`, and drop Ann's packets sent after 7.5 s. Edith
+   has "YesNo" at 0:04, and Ann's "A[text lost]" comes after it. Should a loss help to answer a pause?
+
+### What I tried, on the built program
+- 3,000 random calls of people who take turns and correct their typos, each decoded whole and with five
+  different outages of 5 to 40 seconds. Every whole call was in order. Of the 15,000 others, 12 weren't:
+  five had a backspace on each side of the loss, as in bug 1, and seven were gap 3.
+- Every Unicode code point as a key. Control codes, line separators and direction marks are refused, and
+  never reach standard error. So are 128 private-use ones. The rest come back from a round trip unchanged.
+- Packets with missing, repeated and null fields, and the largest numbers and times. 18 spellings of a time
+  in timed typing.
+- A pipe, a named pipe and a reader that each stall for two minutes, non-blocking pipes, a terminal, closed
+  and full streams, signals while reading, odd file names, and output added to the file that's being read.
+- The settled limit on growing quotes, on 20,000 turns that each erase the space before them. It prints
+  1.1 GB, in 14 s.
