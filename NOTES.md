@@ -1,9 +1,7 @@
 # Notes
 
 ## Open questions
-- **With `--until`, should a loss that may have come after the time get a mark?** Ann types "Hi" at 0:01,
-  three keystrokes are lost, and her next is at 0:20. Nobody can tell whether they came before 0:08, so
-  by rule 3, `--until 0:08` marks them and counts all three, though they may belong to the later talk.
+None.
 
 ## Rules that must always hold
 1. Nothing that I typed once appears twice in the turns, however many copies of it arrive, and in
@@ -26,6 +24,9 @@
     without the option.
 13. With `--until`, nothing typed after that time is shown, or erases anything. The rules above hold
     for the call as it stood then.
+14. If typing was lost right between two of my turns, both show the mark.
+15. Where a turn could already come in, what I erased before a long pause never makes my later words a
+    correction.
 
 ## Other rules
 - A backspace erases one character as a person sees it, such as a whole emoji. An accent or a skin tone
@@ -48,9 +49,12 @@
   never does.
 - A mark is something to read, so it can be the start of a line. A backspace that stops at a mark erases
   nothing, so it leaves an Enter's place as it was.
-- If text was lost between an unfinished turn and the speaker's next one, it could belong to either,
-  so both show the mark. After Enter, only the next turn does. If it was lost just before an Enter that
-  was then erased, both do.
+- If a turn begins with a mark of its own, the speaker's previous turn ends with it too, straight after
+  its text, even if that ends with another mark. The repeat starts no line, and changes no turn's time
+  or place, no count of what's missing, and no note.
+- A turn that begins straight after a mark repeats it. So a mark just before an Enter that was then
+  erased is repeated, unless a space is typed first.
+- A mark is repeated where a note cuts a turn, just as where someone else's turn does.
 - A note's quotes start at the beginning of the line that the erasing went furthest back into. Erasing
   an Enter goes back into the line that it ended. If the speaker's text ended further along that line at
   an earlier reply, and nothing before that place has been erased since, they start at the last such

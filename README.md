@@ -132,6 +132,10 @@ Edith (0:05)
   Yes
 ```
 
+**This can name someone who only joined later.** A lost keystroke has no time, so if it may have been
+early enough, it's marked and counted as missing. If a later speaker's first keystrokes were lost, their
+name is shown with that mark.
+
 Write the time exactly as a heading shows it, such as `0:08` or `1:02:03`. Anything else, such as `8`,
 `05:00` or `75:00`, is refused. The first line always gives the time, even if it's after the call's end.
 
@@ -140,7 +144,6 @@ takes a key at 8.999 seconds, but not one at 9. With `--changes`, notes come onl
 
 - Words that were erased later still stand, so read the part before you show it.
 - If a speaker's clock goes back, their typing still ends before their first key that's too late.
-- A lost keystroke has no time. If it may have been early enough, it's marked and counted as missing.
 - The whole file is still checked, so damage after the time is reported too, with the same exit codes.
 
 ## Timed typing
