@@ -735,6 +735,73 @@ test "a mark is repeated after an erased Enter, and is itself the first thing to
   })
 }
 
+// Leaves out one speaker's packets that were sent from one second to another.
+fn with_outage(call: Str, name: Str, from: Int, to: Int) -> Text {
+  call.lines()
+    .filter(line => {
+      packet = json.try_decode<packets.Packet>(line) else return true
+      packet.speaker != name or not (from * 1000 <= packet.sent <= to * 1000)
+    })
+    .join("\n")
+}
+
+fn encoded(lines: [Text]) -> Text { run_command("encode", input: lines.join("\n")).stdout }
+
+fn missing(what: Str) -> Text {
+  "\n[text lost] shows where typing never arrived. Corrections may have been lost\n"
+    + "with it, so the words just before it may be wrong. What's missing:\n  {what}\n"
+}
+
+test "a lost question leaves a mark above its answer" with scenarios {
+  with_tool(() => {
+    sent = encoded([
+      `0-2 Ann: Tea?\n`,
+      `5-8 Ann: Taken your tablets?\n`,
+      `10-11 Edith: Yes\n`,
+      `15-16 Ann: Good\n`,
+    ])
+
+    call = with_outage(sent, "Ann", 4, 10)
+    start = "Ann (0:00)\n  Tea?\n  [text lost]\n\nEdith (0:10)\n  Yes\n\n"
+    end = missing("Ann: 20 keystrokes")
+    expect decode_lines([call])
+      == CommandResult { stdout: "{start}Ann (0:15)\n  [text lost]Good\n{end}" }
+    expect until_in(call, "0:12 --changes")
+      == "The call until 0:12\n\n{start}Ann (0:12)\n  [text lost]\n{end}"
+  })
+}
+
+test "a mark is repeated straight after the last turn's text, and only if someone came in"
+    with scenarios {
+  with_tool(() => {
+    sent = call_of([
+      "0-1 Ann: xxx",
+      `2-3 Ann: hi\n`,
+      "4-5 Ann: xxx",
+      `7-8 Ann: tea?\n\b`,
+      "9-11 Ann: xxxxxxxxx",
+      `12-13 Edith: Yes\n`,
+      `15-16 Ann: Good\n`,
+    ])
+
+    stdout = """
+      Ann (0:02)
+        [text lost]hi
+        [text lost]tea?[text lost]
+
+      Edith (0:12)
+        Yes
+
+      Ann (0:15)
+        [text lost]Good
+      {missing("Ann: 15 keystrokes")}
+      """
+
+    expect decode_lines([sent.lines().filter(line => not line.contains(`"x"`)).join("\n")])
+      == CommandResult { stdout }
+  })
+}
+
 test "there's no pause before the first key that arrived" with scenarios {
   with_tool(() => {
     typed = "19 Ann: x\n20 Ann: \\b\n20.5 Edith: Yes\n21 Ann: Hi\n"
