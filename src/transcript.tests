@@ -229,6 +229,12 @@ table Burst  | presses: List<Press> {
   correct    | [:backspace, :letter]
 }
 
+fn steps_of(person: Person, delay: Delay, loss: Loss, burst: Burst) -> List<Step> {
+  List.filled_by(burst.presses.size, index => {
+    Step { person, delay, loss: if index == 0 { loss } else { 0 }, press: burst.presses[index] }
+  })
+}
+
 test "it's the model's too when people keep erasing around Enter" (
   bursts: List<(Person, Delay, Loss, Burst)>,
 ) {
@@ -236,13 +242,33 @@ test "it's the model's too when people keep erasing around Enter" (
 
   var steps = List<Step>()
   for (person, delay, loss, burst) in bursts {
-    for index, press in burst.presses {
-      steps.push(Step { person, delay, loss: if index == 0 { loss } else { 0 }, press })
-    }
-
+    steps.append(steps_of(person, delay, loss, burst))
     heard = heard_in(steps)
     expect write(speeches_of(heard)) == model.transcript(heard)
     expect with_changes(heard) == model.transcript(heard, shows_changes: true)
+  }
+}
+
+// This knows nothing of Enters or pauses, so it doesn't share a mistake in the rules for those.
+test "typing that was lost right between two of a speaker's turns is marked in both" (
+  bursts: List<(Person, Delay, Loss, Burst)>,
+) {
+  steps = bursts.flat_map(((person, delay, loss, burst)) => steps_of(person, delay, loss, burst))
+  receiver = call_of(heard_in(steps))
+  speeches = receiver.speeches()
+  for notes in [List<Note>(), receiver.notes()] {
+    arranged = turns.arrange(speeches, notes.map(note => note.at))
+    blocks = write(speeches, notes).split_text("\n\n").list()
+    for speech in speeches {
+      own = arranged.filter(turn => turn.speaker == speech.speaker)
+      printed = blocks.filter(block => block.starts_with("{speech.speaker} ("))
+      for i in 1..own.size {
+        if own[i - 1].symbols.last() is some(:mark(_)) or own[i].symbols[0] is :mark(_) {
+          expect printed[i - 1].ends_with("[text lost]")
+          expect printed[i].lines()[1].starts_with("  [text lost]")
+        }
+      }
+    }
   }
 }
 
