@@ -71,6 +71,10 @@ after it is never a correction, and has its own time.
   turn.
 - Every other correction stays in the turn that it corrects, unless that whole turn was erased.
 
+**One loss can show twice.** Lost text has no time, so if typing was lost right between two of a
+speaker's turns, the first ends with its mark, and the second begins with it. After Enter, the mark has
+its own line. The list of what's missing counts the loss once.
+
 Timing can't tell every answer from a correction. An answer can still land above its question if the
 false start followed no Enter, or the erasing went on into the words of the line before.
 

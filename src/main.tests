@@ -725,7 +725,8 @@ test "a mark is repeated after an erased Enter, and is itself the first thing to
   with_tool(() => {
     (first, second, expected) = each(
       (`Hix\n`, `\bNo`, "  Hi[text lost]\n\nAnn (0:03)\n  ok\n\nEdith (0:04)\n  [text lost]No\n"),
-      (`Hi\n`, `\bxNo`, "  Hi\n\nAnn (0:03)\n  ok\n\nEdith (0:04)\n  [text lost]No\n"),
+      (`Hix\n`, `\b No`, "  Hi[text lost]\n\nAnn (0:03)\n  ok\n\nEdith (0:04)\n  No\n"),
+      (`Hi\n`, `\bxNo`, "  Hi[text lost]\n\nAnn (0:03)\n  ok\n\nEdith (0:04)\n  [text lost]No\n"),
     )
 
     typed = "0-3 Edith: {first}\n3.1 Ann: ok\n3.5-4.7 Edith: {second}\n"
@@ -1162,6 +1163,7 @@ test "a loss that may have been before the time has a mark, and a later one has 
 
       Ann (0:00)
         Hi
+        [text lost]
 
       Edith (0:03)
         Yes

@@ -30,9 +30,11 @@ pub fn transcript(arrived: [Heard], shows_changes: Bool = false) -> Text {
   // Each note is the only turn of a speaker of its own, who is listed after the real ones.
   names = call.map(heard => heard.name) + notes.map(note => note.name)
   placed = call.flat_map(heard => place(heard.name, standing(heard, call))) + notes
-  var blocks = in_turns(placed.sorted_by(it => it.began), names).map(turn => {
-    if notes.has(turn[0]) { turn[0].text } else { block(turn) }
-  })
+  turns = in_turns(placed.sorted_by(it => it.began), names)
+  var blocks = List<Text>()
+  for index, turn in turns {
+    blocks.push(if notes.has(turn[0]) { turn[0].text } else { block(turn, turns[index + 1..]) })
+  }
 
   missing = call.map(heard => what_is_missing(heard)).join("")
   if missing != "" {
@@ -202,8 +204,13 @@ fn listed(cell: Placed, names: [Text]) -> Int {
   names.find(cell.name) else panic("every cell is a speaker's")
 }
 
-fn block(turn: [Placed]) -> Text {
-  text = "{if turn[0].is_after_mark { mark } else { "" }}{turn.map(it => it.text).join("")}"
+// If the speaker's next turn begins with a mark of its own, this one ends with it too.
+fn block(turn: [Placed], later: [List<Placed>]) -> Text {
+  var text = "{if turn[0].is_after_mark { mark } else { "" }}{turn.map(it => it.text).join("")}"
+  if later.first_where(it => it[0].name == turn[0].name) is some(next) and next[0].text == mark {
+    text.add(mark)
+  }
+
   lines = text.split('\n').filter(line => not is_space(line)).map(line => "  {trimmed(line)}\n")
   "{turn[0].name} ({elapsed(turn[0].began)})\n{lines.join("")}"
 }

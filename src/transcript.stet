@@ -99,8 +99,10 @@ fn text_of(turn: Turn) -> Text {
   claim result
     == (if turn.follows_mark { "[text lost]" } else { "" })
       + turn.symbols.flat_map(symbol => spelling(symbol))
+      + (if turn.precedes_mark { "[text lost]" } else { "" })
 
-  text = lines.spell(turn.symbols)
+  var text = lines.spell(turn.symbols)
+  if turn.precedes_mark { text.add(mark) }
   if turn.follows_mark { mark + text } else { text }
 }
 

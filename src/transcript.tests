@@ -58,7 +58,7 @@ test "marks are explained at the end" {
     """
 }
 
-test "a turn that follows a mark repeats it" {
+test "a turn repeats a mark that's just before it or just after it" {
   turn = Turn {
     speaker: "Ann",
     rank: 0,
@@ -66,10 +66,13 @@ test "a turn that follows a mark repeats it" {
     due: 0,
     position: 0,
     follows_mark: true,
+    precedes_mark: false,
     symbols: [:character("a")],
   }
 
   expect write_turn(turn) == "Ann (0:00)\n  [text lost]a\n"
+  expect write_turn(Turn { ..turn, precedes_mark: true })
+    == "Ann (0:00)\n  [text lost]a[text lost]\n"
 }
 
 test "notes are set off among the turns, and in a tie follow them in the order given" {

@@ -26,9 +26,10 @@ pub data Turn {
   due: Millis,  // If it begins with a correction, when the erased text began. Otherwise it's `at`.
   position: Size,  // Where it begins in the speaker's text, which the proofs order it by.
 
-  // The speaker's previous turn ended with a mark and a pause, so the lost text may belong to
-  // either.
+  // Whether the speaker's text has a mark just before this turn, or just after it. Lost text has no
+  // time, so it may belong to the turn on either side.
   follows_mark: Bool,
+  precedes_mark: Bool,
   symbols: List<Symbol>,
 }
 
@@ -148,6 +149,7 @@ fn join(ordered: [Turn], notes: [Millis], speeches: ProofOnly<[Speech]>) -> List
         and not has_note_between(timeline, turns[own].at, passage.due) {
       spec before = turns
       turns[own].symbols.extend(passage.symbols)
+      turns[own].precedes_mark = passage.precedes_mark
       prove every speaker: Name {
         said_by(turns, speaker) == said_by(before, speaker) + said_by([passage], speaker)
       } by {
@@ -225,13 +227,17 @@ fn passages(speech: Speech, listed: Size) -> List<Turn> {
         due,
         position: index,
         follows_mark,
+        precedes_mark: false,
         symbols: [],
       })
 
       may_cut = false
     }
 
-    if edit cut.last() is some(passage) { passage.symbols.push(piece.symbol) }
+    if edit cut.last() is some(passage) {
+      passage.symbols.push(piece.symbol)
+      passage.precedes_mark = speech.pieces.get(index + 1)?.symbol is some(:mark(_))
+    }
   }
 
   cut
@@ -325,6 +331,7 @@ spec fn is_excerpt(turn: Turn, pieces: [Piece]) -> Bool {
     and turn.at == began(pieces, turn.position)
     and turn.due == first_began(pieces, turn.position)
     and turn.follows_mark == is_after_mark(pieces, turn.position)
+    and turn.precedes_mark == (pieces.get(end_of(turn))?.symbol is some(:mark(_)))
 }
 
 // Even the last passage of the earlier turn first began before the later turn, so no turn runs past

@@ -34,6 +34,7 @@ fn outline(turn: Turn) -> Text {
     }
   }
 
+  if turn.precedes_mark { text.add("+#") }
   text
 }
 
@@ -88,10 +89,16 @@ test "stray spaces and Enters make no turn" {
   expect turns_of("hi/______ /", "____yo") == ["A:hi/ /", "B:yo"]
 }
 
-test "a mark between two turns touches both, unless the first was finished" {
+test "a mark between two turns touches both" {
   expect turns_of("hi______#ye", "___yo") == ["A:hi#", "B:yo", "A#:ye"]
   expect turns_of("hi______#/", "___yo") == ["A:hi#", "B:yo", "A#:/"]
-  expect turns_of("hi/_____#ye", "___yo") == ["A:hi/", "B:yo", "A:#ye"]
+  expect turns_of("hi/_____#ye", "___yo") == ["A:hi/+#", "B:yo", "A:#ye"]
+}
+
+test "a mark isn't repeated above a speaker's first turn, or if nobody came in" {
+  expect turns_of("_____#ye", "yo") == ["B:yo", "A:#ye"]
+  expect turns_of("hi/_____#ye", "") == ["A:hi/#ye"]
+  expect turns_of("hi/#a/____bye", "_______yo") == ["A:hi/#a/", "B:yo", "A:bye"]
 }
 
 test "words stay in order if a clock goes back" {
@@ -107,6 +114,10 @@ fn turns_around(note_at: Millis, a: Speech) -> List<Text> {
 test "a note comes in only where someone else's turn could" {
   expect turns_around(1000, speech("A", "hi/bye")) == ["A:hi/", "A:bye"]
   expect turns_around(1000, speech("A", "hi bye")) == ["A:hi bye"]
+}
+
+test "a mark is repeated where a note comes in" {
+  expect turns_around(1000, speech("A", "hi/#ye")) == ["A:hi/+#", "A:#ye"]
 }
 
 test "a note loses a tie with a turn" {
