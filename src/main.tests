@@ -803,6 +803,56 @@ test "a mark is repeated straight after the last turn's text, and only if someon
   })
 }
 
+test "an answer is below its question, though it begins by erasing a space after a mark"
+    with scenarios {
+  with_tool(() => {
+    sent = encoded([
+      `0-2 Ann: Did you sleep?\n`,
+      "4-5 Edith: Yes",
+      "6 Edith: .",
+      `9.5 Edith: \s`,
+      `11-13 Ann: Any pain?\n`,
+      `17-18 Edith: \bNo\n`,
+      `20-22 Ann: Tea?\n`,
+      "24-25 Edith: Yes",
+      "26 Edith: .",
+      `30 Edith: \s`,
+      `32-34 Ann: Sugar?\n`,
+      `37-39.5 Edith: B\b\bNo\n`,
+    ])
+
+    stdout = """
+      Ann (0:00)
+        Did you sleep?
+
+      Edith (0:04)
+        Yes[text lost]
+
+      Ann (0:11)
+        Any pain?
+
+      Edith (0:17)
+        [text lost]No
+
+      Ann (0:20)
+        Tea?
+
+      Edith (0:24)
+        Yes[text lost]
+
+      Ann (0:32)
+        Sugar?
+
+      Edith (0:38)
+        [text lost]No
+      {missing("Edith: 2 keystrokes")}
+      """
+
+    call = with_outage(with_outage(sent, "Edith", 6, 7), "Edith", 26, 27)
+    expect decode_lines([call]) == CommandResult { stdout }
+  })
+}
+
 test "there's no pause before the first key that arrived" with scenarios {
   with_tool(() => {
     typed = "19 Ann: x\n20 Ann: \\b\n20.5 Edith: Yes\n21 Ann: Hi\n"
