@@ -61,6 +61,24 @@ test "a correction takes over the pause of what it replaces" {
   expect pieces.map(piece => piece.pause.ms) == [0, 9000, 200]
 }
 
+table Press | written: Str {
+  letter    | "a"
+  space     | " "
+  wide      | "\u{3000}"
+  enter     | "/"
+  backspace | "<"
+  gap       | "?"
+}
+
+test "a correction only ever takes the time of something to read" (presses: List<Press>) {
+  script = presses.map(press => press.written).join("")
+  for size in 0..=presses.size {
+    for piece in replay(events_of(script)[..size], (_, _) => false) {
+      if piece.first_at != piece.at { expect presses[piece.first_at / 1000] == :letter }
+    }
+  }
+}
+
 test "a hang-up doesn't begin or end a pause" {
   var events = events_of("a_b")
   events[1] = :keystroke(Keystroke { number: 1, at: 1000, key: :hang_up })
