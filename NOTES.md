@@ -46,7 +46,7 @@ None.
   again can be such a place. If the whole turn was erased, what's typed next has its own time.
 - Where a turn could already come in, after a long pause, the new text only counts as a correction if
   it follows the erasing by less than 3 seconds, and more than blanks were erased. After Enter, it
-  never does.
+  never does. A space after a mark is a blank like any other.
 - A mark is something to read, so it can be the start of a line. A backspace that stops at a mark erases
   nothing, so it leaves an Enter's place as it was.
 - If a turn begins with a mark of its own, the speaker's previous turn ends with it too, straight after

@@ -103,7 +103,7 @@ fn standing(heard: Heard, call: [Heard]) -> List<Cell> {
       next = copy cell
       cells.truncate(cells.size - 1)
       enters.retain(before => before <= to_read(cells))
-      if not is_space(next.text) or cells.last()?.text == mark { replaces = first_typed(next) }
+      if not is_space(next.text) { replaces = first_typed(next) }
     }
   }
 

@@ -88,13 +88,13 @@ pub fn replay(events: [Event], is_answered: fn(Millis, Millis) -> Bool) -> List<
             is_new_line = true
           }
           // A correction takes over the pause and the first time of what it replaces, and so stays
-          // in the same turn. Erasing a stray blank corrects nothing, though a blank after a mark
-          // can begin a turn. An Enter's place only goes with something to read that's before it.
+          // in the same turn. Erasing a blank corrects nothing, and an Enter's place only goes with
+          // something to read that's before it.
           :backspace => if erase_last(edit pieces) is some(erased) {
             pause = erased.pause
-            if not is_blank(erased.symbol) { is_new_line = erased.begins_line }
-            if not is_blank(erased.symbol) or pieces.last()?.symbol is some(:mark(_)) {
+            if not is_blank(erased.symbol) {
               erased_at = erased.first_at
+              is_new_line = erased.begins_line
             }
           }
           :hang_up => {}
@@ -195,15 +195,11 @@ spec fn after_key(was: Progress, key: Key, at: Millis, waited: Pause) -> Progres
       erased_at: none,
       is_new_line: true,
     }
-    :backspace if pieces.last() is some(erased) and erased.symbol is not :mark(_) => {
-      is_stray =
-        is_blank(erased.symbol) and pieces.get(pieces.size - 2)?.symbol is not some(:mark(_))
-      Progress {
-        pieces: pieces[..pieces.size - 1],
-        pause: erased.pause,
-        erased_at: if is_stray { was.erased_at } else { erased.first_at },
-        is_new_line: if is_blank(erased.symbol) { was.is_new_line } else { erased.begins_line },
-      }
+    :backspace if pieces.last() is some(erased) and erased.symbol is not :mark(_) => Progress {
+      pieces: pieces[..pieces.size - 1],
+      pause: erased.pause,
+      erased_at: if is_blank(erased.symbol) { was.erased_at } else { erased.first_at },
+      is_new_line: if is_blank(erased.symbol) { was.is_new_line } else { erased.begins_line },
     }
     :backspace | :hang_up => Progress { ..was, pause }
   }

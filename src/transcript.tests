@@ -284,7 +284,18 @@ fn end_with(edit heard: Heard, at: Millis, pressed: [Key]) {
   }
 }
 
-// This knows nothing of pauses, so it doesn't share a mistake in the rules for them.
+// A space after a mark can begin a turn, but erasing it corrects nothing. So it only stays in its
+// turn if nobody had come in by the time of the first thing to read that's erased with it.
+fn loses_its_place(pieces: [Piece], position: Int, later_turns: [Turn]) -> Bool {
+  Piece { symbol, pause, .. } = pieces[position]
+  word = pieces[position..].first_where(piece => not screen.is_blank(piece.symbol))
+  screen.is_blank(symbol)
+    and pieces[position - 1].symbol is :mark(_)
+    and (pause.ms >= 3000 or pause.is_answered)
+    and later_turns.any(turn => if word is some(it) { turn.at <= it.first_at } else { true })
+}
+
+// But for that, this knows nothing of pauses, so it doesn't share a mistake in the rules for them.
 test "erasing the end of a turn and typing it again changes nothing, whoever spoke in between" (
   steps: List<Step>,
 ) {
@@ -294,19 +305,22 @@ test "erasing the end of a turn and typing it again changes nothing, whoever spo
   end = heard.flat_map(it => it.keystrokes.map(keystroke => keystroke.at)).max() else 0
   for edit one in heard { end_with(edit one, end, []) }
   speeches = speeches_of(heard)
+  arranged = turns.arrange(speeches)
 
   for index, speech in speeches {
-    turn = turns.arrange(speeches).last_where(it => it.speaker == speech.speaker) else continue
+    last = arranged.find_last_where(it => it.speaker == speech.speaker) else continue
     var erasing = List<Key>(), retyping = List<Key>()
 
     // The turn's first character is left, and so are its marks and its finished lines.
-    for symbol in reverse turn.symbols[1..] {
+    for symbol in reverse arranged[last].symbols[1..] {
       :character(character) = symbol else break
       erasing.push(:backspace)
       retyping.insert(0, :character(character))
 
       // A whole line that follows Enter isn't a correction.
-      if model.is_whole_line(heard[index], speech.pieces.size - erasing.size) { continue }
+      position = speech.pieces.size - erasing.size
+      if model.is_whole_line(heard[index], position) { continue }
+      if loses_its_place(speech.pieces, position, arranged[last + 1..]) { continue }
 
       // A correction can be corrected too.
       var corrected = copy heard
