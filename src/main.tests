@@ -853,6 +853,63 @@ test "an answer is below its question, though it begins by erasing a space after
   })
 }
 
+test "an answer is below its question, though a loss has a backspace on each side" with scenarios {
+  with_tool(() => {
+    sent = encoded([
+      `0-2 Ann: Did you sleep?\n`,
+      `4-6 Edith: Yess\b`,
+      `8 Edith: \n`,
+      `10-12 Ann: Any pain?\n`,
+      "15 Edith: B",
+      `17-18 Edith: \bNo\n`,
+    ])
+
+    stdout = """
+      Ann (0:00)
+        Did you sleep?
+
+      Edith (0:04)
+        Yes[text lost]
+
+      Ann (0:10)
+        Any pain?
+
+      Edith (0:17)
+        [text lost]No
+      {missing("Edith: 2 keystrokes")}
+      """
+
+    expect decode_lines([with_outage(sent, "Edith", 8, 16)]) == CommandResult { stdout }
+  })
+}
+
+test "an answer is below its question, though a false start was erased long before" with scenarios {
+  with_tool(() => {
+    expect transcript_of([
+      `0-2 Ann: Did you sleep?\n`,
+      "4-5 Edith: Yes.",
+      `9-10 Edith: \sI\b`,
+      `20-22 Ann: Any pain?\n`,
+      `60-61 Edith: \bNo\n`,
+    ])
+      == "Ann (0:00)\n  Did you sleep?\n\nEdith (0:04)\n  Yes.\n\n"
+        + "Ann (0:20)\n  Any pain?\n\nEdith (1:00)\n  No\n"
+  })
+}
+
+test "a pause that a backspace ends is long at 3 seconds, or sooner if it's answered"
+    with scenarios {
+  with_tool(() => {
+    start: List<Text> = ["0 Edith: Hi.", `20 Edith: \sI\b`]
+    joined = "Edith (0:00)\n  Hi.No\n\nAnn (0:20)\n  Tea?\n"
+    expect transcript_of(start + ["20.5 Ann: Tea?", `22.999 Edith: \bNo`]) == joined
+    expect transcript_of(start + ["20.5 Ann: Tea?", `23 Edith: \bNo`])
+      == "Edith (0:00)\n  Hi.\n\nAnn (0:20)\n  Tea?\n\nEdith (0:23)\n  No\n"
+    expect transcript_of(start + ["21 Ann: Tea?", `22 Edith: \bNo`])
+      == "Edith (0:00)\n  Hi.\n\nAnn (0:21)\n  Tea?\n\nEdith (0:22)\n  No\n"
+  })
+}
+
 test "there's no pause before the first key that arrived" with scenarios {
   with_tool(() => {
     typed = "19 Ann: x\n20 Ann: \\b\n20.5 Edith: Yes\n21 Ann: Hi\n"
