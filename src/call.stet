@@ -1,6 +1,6 @@
 // The receiving end of a call. Each speaker has their own inbox, and their text comes from that
 // alone.
-part replies, new_lines, proofs/call
+part replies, new_lines, late_words, proofs/call
 
 import ./changes { Note }
 import ./inbox { Inbox, is_cut_at, nothing_counts_twice }

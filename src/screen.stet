@@ -206,7 +206,7 @@ spec fn after_key(was: Progress, key: Key, at: Millis, waited: Pause) -> Progres
 }
 
 // A pause starts at the last key that arrived, whatever gaps or hang-ups have come since.
-spec fn last_key_time(events: [Event]) -> Millis? {
+pub spec fn last_key_time(events: [Event]) -> Millis? {
   last = events.last() else return none
   if last is :keystroke(it) and it.key is not :hang_up { return it.at }
   last_key_time(events[..events.size - 1])

@@ -287,7 +287,7 @@ spec fn shows_something(pieces: [Piece], i: Int) -> Bool {
   pieces.get(i) is some(piece) and (not is_blank(piece.symbol) or is_after_mark(pieces, i))
 }
 
-spec fn begins_passage(pieces: [Piece], i: Int) -> Bool {
+pub spec fn begins_passage(pieces: [Piece], i: Int) -> Bool {
   is_open(pieces, i) and shows_something(pieces, i)
 }
 

@@ -75,6 +75,31 @@ pub proof fn line_starts_in_order(speeches: [Speech], notes: [Millis], i: Size, 
   first_began_ascends(pieces, start, end_of(turns[i]) - 1)
 }
 
+// The same goes for any piece that begins a passage, with the time of what it corrects.
+pub proof fn passages_start_in_order(
+  speeches: [Speech],
+  notes: [Millis],
+  i: Size,
+  a: Size,
+  j: Size,
+) {
+  require has_each_speaker_once(speeches)
+
+  spec turns = arrange(speeches, notes)
+
+  require i < j < turns.size, a < turns[i].symbols.size
+
+  spec pieces = pieces_of(speeches, turns[i].speaker)
+  spec start = turns[i].position + a
+
+  require begins_passage(pieces, start)
+
+  claim pieces[start].first_at <= turns[j].at
+
+  order_carries(turns, speeches, notes, i, j)
+  first_began_ascends(pieces, start, end_of(turns[i]) - 1)
+}
+
 // What holds of two turns in a row holds of any two, except that they may have the same speaker.
 proof fn order_carries(turns: [Turn], speeches: [Speech], notes: [Millis], i: Size, j: Size) {
   require every k in 1..turns.size { comes_next(turns[k - 1], turns[k], speeches, notes) }
