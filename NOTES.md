@@ -44,9 +44,11 @@ None.
 - A correction stays in the turn that it corrects, even after an answered pause. So does what's typed
   straight after it, up to the next place where a turn can come in. A pause between erasing and typing
   again can be such a place. If the whole turn was erased, what's typed next has its own time.
-- Where a turn could already come in, after a long pause, the new text only counts as a correction if
-  it follows the erasing by less than 3 seconds, and more than blanks were erased. After Enter, it
-  never does. A space after a mark is a blank like any other.
+- Where a turn could already come in, new text is only a correction if the speaker has erased something
+  to read since their last long pause. After Enter, it never is. A space isn't something to read, even
+  after a mark.
+- A long pause is 3 seconds or more, or answered, whichever key ends it. If that key is a backspace,
+  what it erases is erased since the pause.
 - A mark is something to read, so it can be the start of a line. A backspace that stops at a mark erases
   nothing, so it leaves an Enter's place as it was.
 - If a turn begins with a mark of its own, the speaker's previous turn ends with it too, straight after

@@ -85,9 +85,7 @@ fn standing(heard: Heard, call: [Heard]) -> List<Cell> {
     if key_times(earlier).last() is some(start) {
       next.idle_ms = max(next.idle_ms, at - start)
       if is_answered(start, at, others) { next.was_answered = true }
-      if key != :backspace and (is_answered(start, at, others) or at - start >= 3000) {
-        replaces = none
-      }
+      if is_answered(start, at, others) or at - start >= 3000 { replaces = none }
     }
 
     if key != :backspace {

@@ -2,8 +2,8 @@
 import unicode
 import ./keys { Character, Key, Keystroke, Millis }
 
-// What's typed this long after erasing is new text, and not a correction.
-const correction_ends_after_ms = 3000
+// After a pause this long, or an answered one, earlier erasing makes nothing a correction.
+const long_pause_ms = 3000
 
 // Keystrokes of which no copy arrived: those from the number `first` up to, but not including,
 // `end`. If `end` is none, it's all the rest of the speaker's typing.
@@ -64,15 +64,13 @@ pub fn replay(events: [Event], is_answered: fn(Millis, Millis) -> Bool) -> List<
 
         pause.ms = max(pause.ms, waited.ms)
         if waited.is_answered { pause.is_answered = true }
+        if waited.is_answered or waited.ms >= long_pause_ms { erased_at = none }
 
         match key {
           :character(character) => {
             symbol = Symbol.character(character)
             begins_line = is_new_line and not is_blank(symbol)
-            if begins_line or waited.is_answered or waited.ms >= correction_ends_after_ms {
-              erased_at = none
-            }
-
+            if begins_line { erased_at = none }
             first_at = min(erased_at else at, at)
             pieces.push(Piece { symbol, at, first_at, pause, begins_line })
             pause = Pause {}
@@ -176,10 +174,10 @@ spec fn after_key(was: Progress, key: Key, at: Millis, waited: Pause) -> Progres
     is_answered: was.pause.is_answered or waited.is_answered,
   }
 
+  erased_at = if waited.is_answered or waited.ms >= 3000 { none } else { was.erased_at }
   match key {
     :character(character) => {
       symbol = Symbol.character(character)
-      erased_at = if waited.is_answered or waited.ms >= 3000 { none } else { was.erased_at }
       begins_line = was.is_new_line and not is_blank(symbol)
       first_at = if begins_line { at } else { min(erased_at else at, at) }
       Progress {
@@ -198,10 +196,10 @@ spec fn after_key(was: Progress, key: Key, at: Millis, waited: Pause) -> Progres
     :backspace if pieces.last() is some(erased) and erased.symbol is not :mark(_) => Progress {
       pieces: pieces[..pieces.size - 1],
       pause: erased.pause,
-      erased_at: if is_blank(erased.symbol) { was.erased_at } else { erased.first_at },
+      erased_at: if is_blank(erased.symbol) { erased_at } else { erased.first_at },
       is_new_line: if is_blank(erased.symbol) { was.is_new_line } else { erased.begins_line },
     }
-    :backspace | :hang_up => Progress { ..was, pause }
+    :backspace | :hang_up => Progress { ..was, pause, erased_at }
   }
 }
 
