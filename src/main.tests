@@ -47,10 +47,30 @@ test "encode refuses a range with spaces, and doesn't take it for part of a name
   })
 }
 
-test "a saved call still opens if a name in it begins with -" with scenarios {
+test "encode refuses a range with a word processor's dash" with scenarios {
   with_tool(() => {
-    expect decode_lines(spelled_call().map(line => line.replace("Ann", "- 4 Ann")))
-      == CommandResult { stdout: "- 4 {whole}" }
+    expect run_command("encode", input: "0 Mary–Jo: Hello\n1 – 4 Ann: Hi\n") == CommandResult {
+      exit_code: 2,
+      stderr: "livetext: line 2: a name can't begin with -, and a range has no spaces, as in `1-4`\n",
+    }
+  })
+}
+
+test "encode refuses a name with a colon, though keys may have one" with scenarios {
+  with_tool(() => {
+    input = "0 Ann: Note: come at 3:30\n1 Edith: Yes\n2 Ann:Note: two tablets\n"
+    expect run_command("encode", input: input) == CommandResult {
+      exit_code: 2,
+      stderr: "livetext: line 3: a name can't contain a colon, and is followed by a colon and a space\n",
+    }
+  })
+}
+
+test "a saved call still opens if a name in it begins with a dash, or has a colon" with scenarios {
+  with_tool(() => {
+    start = each("- 4 ", "– 4 ", "\u{2212}4 ", "Note:")
+    expect decode_lines(spelled_call().map(line => line.replace("Ann", "{start}Ann")))
+      == CommandResult { stdout: "{start}{whole}" }
   })
 }
 
