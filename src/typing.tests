@@ -61,15 +61,42 @@ test "any lines of emoji, accents, escapes and ranges are read as they were type
     == typed.keystrokes.map((name, keystrokes) => (name, keystrokes))
 }
 
-test "however a range is spaced, its line is refused or is the right speaker's" (
-  line: typist.Line,
-) {
-  typed = typist.type_out([typist.Line { ..line, range: line.range else 0 }])
-  spaced = typed.text.replace("-", "{each("", " ", "  ")}-{each("", " ", "  ")}")
-  typing = read_all(spaced) catch _ {
-    expect spaced != typed.text
+// Only the typing with a slip in it may be refused, and neither may have another speaker.
+fn expect_no_new_speaker(slipped: Str, typed: typist.Typed) {
+  typing = read_all(slipped) catch _ {
+    expect slipped != typed.text
     return
   }
 
   expect typing.keys().map(name => "{name}") == typed.keystrokes.keys()
+}
+
+const dashes: List<Text> = ["-", "‐", "‑", "‒", "–", "—", "―", "−"]
+
+test "however a range is spaced, with any dash, its line is refused or is the right speaker's" (
+  line: typist.Line,
+) {
+  typed = typist.type_out([typist.Line { ..line, range: line.range else 0 }])
+  (before, after) = (each("", " ", "  "), each("", " ", "  "))
+  for dash in dashes {
+    expect_no_new_speaker(typed.text.replace("-", "{before}{dash}{after}"), typed)
+  }
+}
+
+test "however a name's colon is spaced, its line is refused or is the right speaker's" (
+  line: typist.Line,
+) {
+  typed = typist.type_out([typist.Line { ..line, has_comment: false }])
+  (start, some(pressed)) = typed.text.cut_text(": ") else panic("the line has a name")
+  for colon in [":", "::", ":: ", " :", " : "] {
+    // The keys may have a colon and a space of their own.
+    for more in ["", ": a"] {
+      expect_no_new_speaker("{start}{colon}{pressed.trim_suffix("\n")}{more}", typed)
+    }
+  }
+}
+
+test "a name may have a dash inside it, or begin with a dash's neighbor in Unicode" {
+  name = each("Mary{each(dashes)}Jo", "\u{2016}A", "\u{2211}A", "\u{2213}A")
+  expect read_all("1 {name}: a").keys() == [name]
 }
