@@ -161,8 +161,11 @@ takes a key at 8.999 seconds, but not one at 9. With `--changes`, notes come onl
 A line has a time in seconds, a name, a colon and a space, and then keys. With two times, the keys are
 spread evenly from one to the other. `\b` is Backspace, `\n` is Enter, `\s` is a space (easier to see
 at the end of a line) and `\\` is a backslash. Speakers may overlap, but each one's time only goes
-forward. A name can't begin with `-`, so `1 - 4 Ann: Hi` is refused, and has to be `1-4 Ann: Hi`. Saved
-calls with such names still open.
+forward.
+
+So that a slip doesn't invent a speaker, a name can't contain a colon (`:`), or begin with a dash (`-`,
+U+2010 to U+2015, or U+2212). `1 – 4 Ann: Hi` is refused, and has to be `1-4 Ann: Hi`, and
+`2 Ann:Note: two tablets` needs a space after `Ann:`. Saved calls with such names still open.
 
 ## A saved call
 

@@ -10,6 +10,7 @@ pub table Problem   | message: LogLine {
   bad_time          | "expected seconds with up to three decimals, as in `1.5` or `1.5-4`"
   bad_name          | "a name can't be empty, or have control characters or spaces around it"
   spaced_range      | "a name can't begin with -, and a range has no spaces, as in `1-4`"
+  colon_in_name     | "a name can't contain a colon, and is followed by a colon and a space"
   bad_escape        | "a backslash has to be followed by b, n, s or another backslash"
   control_character | "control characters can't be typed (write \\b for Backspace, \\n for Enter)"
   time_goes_back    | "this speaker's time goes backward"
@@ -29,8 +30,9 @@ pub fn Reader.add_line(edit self, bytes: [u8]) {
   (start, end) = parse_times(times)
   speaker = Name.of(name) else fail Problem.bad_name
 
-  // This isn't part of Name's rule, since saved calls with such names still have to open.
-  if speaker.starts_with("-") { fail Problem.spaced_range }
+  // These aren't part of Name's rule, since saved calls with such names still have to open.
+  if begins_with_dash(speaker) { fail Problem.spaced_range }
+  if speaker.has(':') { fail Problem.colon_in_name }
   pressed = parse_keys(text)
 
   edit keystrokes = @by_speaker.get_or_insert(speaker, [])
@@ -62,6 +64,11 @@ pub fn Reader.finish(take self) -> Map<Name, List<Keystroke>> {
   }
 
   @by_speaker
+}
+
+// A word processor may turn a hyphen into another dash, or a minus sign.
+fn begins_with_dash(name: Str) -> Bool {
+  name.chars.first() is some('-' | '\u{2010}'..='\u{2015}' | '\u{2212}')
 }
 
 // Spaces `count` keys evenly, with the first at `start` and the last at `end`.
