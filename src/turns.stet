@@ -54,6 +54,13 @@ pub fn arrange(speeches: [Speech], notes: [Millis] = []) -> List<Turn> {
   // come in by the time that its text was first typed.
   claim is_only_cut_by_others(result, notes)
 
+  // Rule 14 in NOTES.md: a mark that's right between two of a speaker's turns shows in both.
+  claim every j in 0..result.size {
+    every i in 0..j {
+      if is_own_next(result, i, j) { share_marks(result[i], result[j]) }
+    }
+  }
+
   ordered = in_time_order(all_passages(speeches), proof_only(speeches))
   join(ordered, notes, proof_only(speeches))
 }
@@ -115,7 +122,7 @@ fn join(ordered: [Turn], notes: [Millis], speeches: ProofOnly<[Speech]>) -> List
   claim every turn in result { makes_way_for_notes(turn, speeches, notes) }
   claim every speaker: Name { said_by(result, speaker) == said_by(ordered, speaker) }
   claim every turn in result { turn.rank == rank(speeches, turn.speaker) }
-  claim is_only_cut_by_others(result, notes)
+  claim is_only_cut_by_others(result, notes) and own_turns_touch(result)
 
   timeline = Timeline(notes)
   var turns = List<Turn>(), latest = Map<Name, Size>()
@@ -130,6 +137,7 @@ fn join(ordered: [Turn], notes: [Millis], speeches: ProofOnly<[Speech]>) -> List
     invariant every turn in turns { turn.rank == rank(speeches, turn.speaker) }
     invariant is_in_order(turns) and is_only_cut_by_others(turns, notes)
     invariant has_latest(latest, turns)
+    invariant own_turns_touch(turns)
     invariant every speaker: Name {
       match latest.get(speaker) {
         some(own) => turns_by(ordered[..index], speaker).last() is some(last)
@@ -360,6 +368,19 @@ spec fn is_only_cut_by_others(turns: [Turn], notes: [Millis]) -> Bool {
         or has_note(notes, turns[i].at, turns[j].due)
     }
   }
+}
+
+// The turn at `j` is the next that's by the same speaker as the one at `i`.
+spec fn is_own_next(turns: [Turn], i: Int, j: Int) -> Bool {
+  0 <= i < j < turns.size
+    and turns[i].speaker == turns[j].speaker
+    and every k in i + 1..j { turns[k].speaker != turns[i].speaker }
+}
+
+// Each turn repeats a mark just when the other has one of its own on that side.
+spec fn share_marks(earlier: Turn, later: Turn) -> Bool {
+  earlier.precedes_mark == (later.symbols.first() is some(:mark(_)))
+    and later.follows_mark == (earlier.symbols.last() is some(:mark(_)))
 }
 
 // A tie goes to the speaker who is listed first.

@@ -41,6 +41,14 @@ spec fn is_gapless(turns: [Turn]) -> Bool {
   every i in 1..turns.size { turns[i].position == end_of(turns[i - 1]) }
 }
 
+spec fn own_turns_touch(turns: [Turn]) -> Bool {
+  every j in 0..turns.size {
+    every i in 0..j {
+      if is_own_next(turns, i, j) { turns[j].position == end_of(turns[i]) }
+    }
+  }
+}
+
 spec fn are_passages(turns: [Turn], speeches: [Speech]) -> Bool {
   (every turn in turns {
     is_passage(turn, pieces_of(speeches, turn.speaker))
