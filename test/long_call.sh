@@ -24,6 +24,15 @@ awk 'BEGIN { for (i = 0; i < 500000; i++) printf "%d P%d: ok\n", i, i % 50000 }'
 awk 'BEGIN { for (i = 0; i < 500000; i++) printf "P%d\n", i % 50000 }' > expected
 "$PROGRAM" encode typing | "$PROGRAM" decode | awk '/^P/ { print $1 }' | cmp - expected
 
+# A million keystrokes, in which the start of each turn is lost, and so is marked in the last one too.
+awk 'BEGIN {
+  for (i = 0; i < 250000; i++) printf "%d P%d: x\n%d P%d: ok\\n\n", i * 3, i % 2, i * 3 + 1, i % 2
+}' > typing
+awk 'BEGIN {
+  for (i = 0; i < 250000; i++) print (i < 249998 ? "  [text lost]ok\n  [text lost]" : "  [text lost]ok")
+}' > expected
+"$PROGRAM" encode --copies 0 typing | grep -v '"x"' | "$PROGRAM" decode | grep '^  \[' | cmp - expected
+
 # A million keystrokes with no Enter, in which every other turn changes the one before it.
 awk 'BEGIN {
   for (i = 0; i < 250000; i++) printf "%d P%d: %s\n", i * 3, i % 2, i % 4 < 2 ? "At 3 " : "\\b\\b4"
