@@ -71,15 +71,21 @@ after it is never a correction, and has its own time.
   turn.
 - Every other correction stays in the turn that it corrects, unless that whole turn was erased.
 
+**Where a turn could already come in, new text is only a correction if the speaker has erased something
+to read since their last long pause.** A long pause is 3 seconds or more, or answered, whichever key
+ends it.
+
 **One loss can show twice.** Lost text has no time, so if typing was lost right between two of a
 speaker's turns, the first ends with its mark, and the second begins with it. After Enter, the mark has
 its own line. The list of what's missing counts the loss once.
 
-Timing can't tell every answer from a correction. An answer can still land above its question if the
-false start followed no Enter, or the erasing went on into the words of the line before.
+Timing can't tell every answer from a correction. An answer can still land above its question if it
+begins by erasing a false start that followed no Enter, the words of the line before, or a space that
+was typed straight after the last word.
 
 Nor can it always tell a finished turn from a hunt for a key. A quicker or one-key reply can still
-leave turns joined, and a reply during a hunt for a key can split a word.
+leave turns joined, as can a loss that leaves just one key of a reply. A reply during a hunt for a key
+can split a word.
 
 ## Changes after a reply
 
@@ -112,7 +118,9 @@ unless the words read the same afterward. The note comes in as someone else's tu
 began. NOTES.md says just where its quotes start and end.
 
 - A reply isn't seen if the speaker never paused for 2 seconds around it.
+- Adding to the text makes no note, so "Take 1", a quick "Yes" and a "0" can read "Take 10", "Yes".
 - An erased false start can get a harmless note.
+- The quotes can start inside a sentence, with no sign of it, and so leave out a "not".
 - Lost backspaces aren't guessed at, so a change that was lost shows only as `[text lost]`.
 - Changing only the spacing just where the quotes start makes no note, since they're trimmed. So "not",
   a reply, " able" and another reply can become "notable" without one.
@@ -249,6 +257,9 @@ such as running out of memory.
 - If an Enter arrived, the next line never starts above a turn that had already begun. That holds
   whatever false starts were erased, so long as the speaker's earlier words were left alone. A line
   starts at its first thing to read, which may be a mark.
+- Erasing before a long pause never lifts later words. If a speaker has erased none of their earlier
+  words since the pause, whatever they type from a place where a turn can begin is never above a turn
+  that began before they resumed. If their clock went back, that's the earliest of their keys since.
 - When people take turns of two keys or more, a second or more apart, their words are in the order that
   they were typed. This is for calls in which nothing is erased or lost, no clock goes back, and each
   speaker ends with their only hang-up. Blanks at the start of a reply can stay in the turn before.
@@ -277,8 +288,9 @@ such as running out of memory.
 **Printing,** from the turns and notes to standard output:
 
 - Each turn is printed under its speaker's name and its time, with its exact spaces and line breaks,
-  apart from blank lines and spaces at the ends of a line. A turn that begins straight after a mark
-  repeats it.
+  apart from blank lines and spaces at the ends of a line.
+- If a mark is right between two of a speaker's turns, with not even a space in between, both show it. A
+  turn repeats a mark only if that's just before it or just after it in the speaker's text.
 - Each note is printed once, with its speaker's name, its time and all of its quotes. Turns and notes
   are in order of time, and in a tie, turns go first. With no notes, it's just the usual turns.
 - The list of what's missing adds up the keystrokes that each speaker's marks stand for. It says
@@ -290,6 +302,7 @@ such as running out of memory.
 
 - Which keys and times a line of timed typing stands for. It's only proved that each speaker's
   keystrokes are numbered from 0 and never go back in time.
+- Which names timed typing refuses.
 - Which characters are blank, and which count as one character.
 - Writing and reading the saved call, which packets count as damaged, refusing a second header,
   reporting keystrokes after a hang-up, and the exit codes.
