@@ -253,7 +253,7 @@ such as running out of memory.
 - Once another turn or a note has begun, a turn ends at the next place where one can come in. Only a
   correction carries it further.
 - A correction stays in its turn. It only begins a new one if someone else or a note had come in before
-  the erased text was typed. NOTES.md says what counts as a correction, and how far it runs.
+  the erased text was typed. [Turns](#turns) says what counts as one, and NOTES.md how far it runs.
 - If an Enter arrived, the next line never starts above a turn that had already begun. That holds
   whatever false starts were erased, so long as the speaker's earlier words were left alone. A line
   starts at its first thing to read, which may be a mark.
