@@ -9,6 +9,43 @@ fn with_tool(scene: fn()) {
   scenarios.run(main, autostart: false, files: [("typing", "0.1 Ann: a\n0.4 Ann: \\b\n")], scene)
 }
 
+// The saved call for this timed typing, as lines that keep their line breaks. Line 0 is the header.
+fn encoded(typing: [Text], copies: packets.Copies? = none) -> List<Text> {
+  option = if copies is some(count) { " --copies {count}" } else { "" }
+  run_command("encode{option}", input: typing.join("\n")).stdout.lines().map(line => "{line}\n")
+}
+
+// Each letter is new in a packet of its own.
+fn spelled_call() -> List<Text> { encoded(["0-2.1 Ann: abcdefgh"]) }
+
+const whole = "Ann (0:00)\n  abcdefgh\n"
+
+fn run_decode(call: [Text], options: Str = "") -> CommandResult {
+  run_command("decode {options}".trim(), input: call.join(""))
+}
+
+// What `decode` prints, for a call in which it has to find no damage.
+fn transcript_of(call: [Text], options: Str = "") -> Text {
+  decoded = run_decode(call, options)
+  expect decoded == CommandResult { stdout: decoded.stdout }
+  decoded.stdout
+}
+
+// Loses a key wherever it was typed, by leaving out each packet that carries it. All else in those
+// packets goes too, so encode with no copies, and give the key a letter that's used for nothing
+// else.
+fn without_key(call: [Text], key: Str) -> List<Text> {
+  call.filter(line => not line.contains("\"key\":\"{key}\""))
+}
+
+// Leaves out one speaker's packets that were sent from one second to another.
+fn with_outage(call: [Text], name: Str, from: Int, to: Int) -> List<Text> {
+  call.filter(line => {
+    packet = json.try_decode<packets.Packet>(line) else return true
+    packet.speaker != name or not (from * 1000 <= packet.sent <= to * 1000)
+  })
+}
+
 test "encode prints a header and then the packets" with scenarios {
   typed = `{"number":0,"at":100,"key":"a"}`
   erased = `{"number":1,"at":400,"key":"Backspace"},{"number":2,"at":400,"key":"HangUp"}`
@@ -69,7 +106,7 @@ test "encode refuses a name with a colon, though keys may have one" with scenari
 test "a saved call still opens if a name in it begins with a dash, or has a colon" with scenarios {
   with_tool(() => {
     start = each("- 4 ", "– 4 ", "\u{2212}4 ", "Note:")
-    expect decode_lines(spelled_call().map(line => line.replace("Ann", "{start}Ann")))
+    expect run_decode(spelled_call().map(line => line.replace("Ann", "{start}Ann")))
       == CommandResult { stdout: "{start}{whole}" }
   })
 }
@@ -82,25 +119,16 @@ test "a reader that goes away ends the tool with 141" with scenarios {
   })
 }
 
-// Each letter is new in a packet of its own, and line 0 is the header.
-fn spelled_call() -> List<Text> {
-  run_command("encode", input: "0-2.1 Ann: abcdefgh\n").stdout.lines().map(line => "{line}\n")
-}
-
-fn decode_lines(lines: [Text]) -> CommandResult { run_command("decode", input: lines.join("")) }
-
-fn first_turn(lines: [Text]) -> Text { decode_lines(lines).stdout.lines()[1].trim() }
-
-const whole = "Ann (0:00)\n  abcdefgh\n"
+fn first_turn(lines: [Text]) -> Text { transcript_of(lines).lines()[1].trim() }
 
 test "two lost packets in a row are repaired, and three leave a mark" with scenarios {
   with_tool(() => {
     lines = spelled_call()
-    expect decode_lines(lines) == CommandResult { stdout: whole }
-    expect decode_lines(lines[..3] + lines[5..]) == CommandResult { stdout: whole }
+    expect run_decode(lines) == CommandResult { stdout: whole }
+    expect run_decode(lines[..3] + lines[5..]) == CommandResult { stdout: whole }
     expect first_turn(lines[..3] + lines[6..]) == "ab[text lost]defgh"
     expect first_turn(lines[..1] + lines[4..]) == "[text lost]bcdefgh"
-    expect decode_lines(lines[..9]) == CommandResult { stdout: whole }
+    expect run_decode(lines[..9]) == CommandResult { stdout: whole }
     expect first_turn(lines[..8]) == "abcdefg[text lost]"
     expect first_turn(lines[..1]) == "[text lost]"
   })
@@ -109,15 +137,23 @@ test "two lost packets in a row are repaired, and three leave a mark" with scena
 test "late and repeated packets change nothing" with scenarios {
   with_tool(() => {
     lines = spelled_call()
-    expect decode_lines(lines[..1] + lines[1..].reversed() + ["\r\n"] + lines[1..])
+    expect run_decode(lines[..1] + lines[1..].reversed() + ["\r\n"] + lines[1..])
       == CommandResult { stdout: whole }
+  })
+}
+
+test "a call's last line needs no line break" with scenarios {
+  with_tool(() => {
+    // These end with the header, with the only copy of a letter, and with the last packet.
+    call = spelled_call()[..each(1, 8, 11)]
+    expect transcript_of([call.join("").trim_end()]) == transcript_of(call)
   })
 }
 
 test "one speaker's backspaces leave the other's words alone" with scenarios {
   with_tool(() => {
-    call = run_command("encode", input: "0 Ann: Hi\n1 Ben: Hello\n2 Ann: \\b\\b\\b\\b\\bBye\n")
-    expect decode_lines([call.stdout]).stdout == "Ben (0:01)\n  Hello\n\nAnn (0:02)\n  Bye\n"
+    call = encoded(["0 Ann: Hi", "1 Ben: Hello", `2 Ann: \b\b\b\b\bBye`])
+    expect transcript_of(call) == "Ben (0:01)\n  Hello\n\nAnn (0:02)\n  Bye\n"
   })
 }
 
@@ -136,7 +172,7 @@ test "damage is reported, and the rest of the call is still read" with scenarios
 
       """
 
-    expect decode_lines(lines) == CommandResult { exit_code: 1, stdout: whole, stderr }
+    expect run_decode(lines) == CommandResult { exit_code: 1, stdout: whole, stderr }
   })
 }
 
@@ -147,9 +183,8 @@ test "what isn't a call is refused" with scenarios {
       stderr: "livetext: line 1: expected a call's header, which lists its speakers\n",
     }
 
-    expect decode_lines(spelled_call()[1..]) == run_command("decode typing")
-    expect decode_lines([])
-      == CommandResult { exit_code: 2, stderr: "livetext: the call is empty\n" }
+    expect run_decode(spelled_call()[1..]) == run_command("decode typing")
+    expect run_decode([]) == CommandResult { exit_code: 2, stderr: "livetext: the call is empty\n" }
     expect run_command("decode x")
       == CommandResult { exit_code: 2, stderr: "livetext: \"x\": no such file or folder\n" }
   })
@@ -157,9 +192,9 @@ test "what isn't a call is refused" with scenarios {
 
 test "two calls in one file are refused" with scenarios {
   with_tool(() => {
-    first = run_command("encode --copies 0", input: `0-2 Ann: Hello\n`).stdout
-    second = run_command("encode --copies 0", input: `0-5 Ann: Do not take the pills\n`).stdout
-    expect decode_lines([first, second]) == CommandResult {
+    first = encoded([`0-2 Ann: Hello\n`], copies: 0)
+    second = encoded([`0-5 Ann: Do not take the pills\n`], copies: 0)
+    expect run_decode(first + second) == CommandResult {
       exit_code: 2,
       stderr: "livetext: line 8: a second header begins another call, which needs its own file\n",
     }
@@ -169,7 +204,7 @@ test "two calls in one file are refused" with scenarios {
 test "a later line that only looks like a header is a damaged packet" with scenarios {
   with_tool(() => {
     line = each(`{"speakers":["Ann"`, `{"speakers":"Ann"}`, "\{}")
-    decoded = decode_lines(spelled_call() + ["{line}\n"])
+    decoded = run_decode(spelled_call() + ["{line}\n"])
     expect decoded == CommandResult { exit_code: 1, stdout: whole, stderr: decoded.stderr }
     expect decoded.stderr.starts_with("livetext: line 12: a damaged packet")
   })
@@ -210,11 +245,11 @@ fn typing_for(steps: [Step]) -> Text {
   text
 }
 
-// The fates repeat for as long as there are packets.
-fn deliver(sent: [Str], fates: [Fate]) -> List<Str> {
-  if fates.is_empty() { return copy sent }
-  var on_time = List<Str>(), late = List<Str>(), outage_end = 0
-  for index, line in sent {
+// The header always arrives, and the fates repeat for as long as there are packets.
+fn deliver(call: [Text], fates: [Fate]) -> List<Text> {
+  if fates.is_empty() { return copy call }
+  var on_time = copy call[..1], late = List<Text>(), outage_end = 0
+  for index, line in call[1..] {
     if index < outage_end { continue }
     match fates[index % fates.size] {
       :arrives => on_time.push(line)
@@ -227,14 +262,14 @@ fn deliver(sent: [Str], fates: [Fate]) -> List<Str> {
   on_time + late.reversed()
 }
 
-fn has_arrived(person: Person, number: Int, delivered: [Str]) -> Bool {
+fn has_arrived(person: Person, number: Int, delivered: [Text]) -> Bool {
   delivered.any(
     line => line.contains("\"{person.name}\"") and line.contains("\"number\":{number},")
   )
 }
 
 // Works out from SPEC.md's words what should be left of a person's typing, with # for a mark.
-fn model(person: Person, steps: [Step], delivered: [Str]) -> Text {
+fn model(person: Person, steps: [Step], delivered: [Text]) -> Text {
   var text = "", number = 0
   for index, step in steps {
     if step.person != person { continue }
@@ -279,26 +314,21 @@ test "whatever happens to the packets, each person's text matches a simple model
   copies: FewCopies,
 ) with scenarios {
   with_tool(() => {
-    encoded = run_command("encode --copies {copies}", input: typing_for(steps))
-    lines = encoded.stdout.lines()
-    delivered = deliver(lines[1..], fates)
-    decoded = run_command("decode", input: ([lines[0]] + delivered).join("\n"))
-    expect decoded == CommandResult { stdout: decoded.stdout }
+    sent = encoded([typing_for(steps)], copies)
+    delivered = deliver(sent, fates)
+    printed = transcript_of(delivered)
 
     expected = Person.all.map(person => model(person, steps, delivered))
     for index, person in Person.all {
-      expect without_layout(text_under_name(person, decoded.stdout))
-        == without_layout(expected[index])
+      expect without_layout(text_under_name(person, printed)) == without_layout(expected[index])
     }
 
-    if not expected.any(text => text.has('#')) {
-      expect decoded == run_command("decode", input: encoded.stdout)
-    }
+    if not expected.any(text => text.has('#')) { expect printed == transcript_of(sent) }
   })
 }
 
 // Goes by when each packet was sent, and not by what it holds, so that `encode` is checked too.
-fn is_carried(name: Str, at: Int, copies: Int, delivered: [Str]) -> Bool {
+fn is_carried(name: Str, at: Int, copies: Int, delivered: [Text]) -> Bool {
   for later in 0..=copies {
     start = "\{\"speaker\":\"{name}\",\"sent\":{at - at % 300 + 300 + later * 300},"
     if delivered.any(line => line.starts_with(start)) { return true }
@@ -318,8 +348,7 @@ test "whatever is typed and lost, the two commands print just what a simple mode
 ) with scenarios {
   typed = typist.type_out(lines)
   with_tool(() => {
-    sent = run_command("encode --copies {copies}", input: typed.text).stdout.lines()
-    delivered = deliver(sent[1..], fates)
+    delivered = deliver(encoded([typed.text], copies), fates)
     heard = typed.keystrokes.map((name, keystrokes) => {
       Heard {
         name,
@@ -327,16 +356,13 @@ test "whatever is typed and lost, the two commands print just what a simple mode
       }
     })
 
-    input = ([sent[0]] + delivered).join("\n")
-    expect run_command("decode", input: input) == CommandResult { stdout: plain.transcript(heard) }
-    expect run_command("decode --changes", input: input)
-      == CommandResult { stdout: plain.transcript(heard, shows_changes: true) }
+    expect transcript_of(delivered) == plain.transcript(heard)
+    expect transcript_of(delivered, "--changes") == plain.transcript(heard, shows_changes: true)
 
     time = "0:{second.zero_pad(2)}"
     part = plain.transcript(plain.until(heard, second), shows_changes: true)
-    expect run_command("decode --changes --until {time}", input: input) == CommandResult {
-      stdout: "The call until {time}\n{if part == "" { "" } else { "\n" }}{part}",
-    }
+    expect transcript_of(delivered, "--changes --until {time}")
+      == "The call until {time}\n{if part == "" { "" } else { "\n" }}{part}"
   })
 }
 
@@ -354,14 +380,13 @@ test "nothing that's numbered after a hang-up changes the transcript, and it's r
 ) with scenarios {
   typed = typist.type_out(lines)
   with_tool(() => {
-    sent = run_command("encode", input: typed.text).stdout.lines()
-    delivered = deliver(sent[1..], fates)
+    delivered = deliver(encoded([typed.text]), fates)
     hung_up = typed.keystrokes.entry_list()
       .filter(it => is_carried(it.key, it.value[it.value.size - 1].at, 2, delivered))
     if hung_up.is_empty() { return }
 
-    var file = ([sent[0]] + delivered).map(line => "{line}\n"), reported = Set<Text>()
-    sound = decode_lines(file)
+    var file = copy delivered, reported = Set<Text>()
+    sound = run_decode(file)
     for stray in strays {
       MapEntry { key: name, value: own } = hung_up[Int(stray.speaker) % hung_up.size]
       new = List.filled_by(stray.pressed.size, index => keys.Keystroke {
@@ -375,7 +400,7 @@ test "nothing that's numbered after a hang-up changes the transcript, and it's r
       reported.add(name)
     }
 
-    decoded = decode_lines(file)
+    decoded = run_decode(file)
     expect decoded.stdout == sound.stdout
     expect decoded.exit_code == if strays.is_empty() { 0 } else { 1 }
     expect decoded.stderr.lines().filter(line => line.contains("hang-up")).size == reported.size
@@ -398,15 +423,15 @@ test "whatever would begin a call is refused on any later line" (
   position: u16,
 ) with scenarios {
   with_tool(() => {
-    one = run_command("encode", input: typist.type_out(first).text).stdout
-    other = run_command("encode", input: typist.type_out(second else first).text).stdout
-    header = "{spelling.before}{other.lines()[0]}{spelling.after}\n"
-    expect decode_lines([header]).exit_code == 0
+    one = encoded([typist.type_out(first).text])
+    other = encoded([typist.type_out(second else first).text])
+    header = "{spelling.before}{other[0].trim_end()}{spelling.after}\n"
+    expect run_decode([header]).exit_code == 0
 
-    var lines = (one.lines() + other.lines()[1..]).map(line => "{line}\n")
+    var lines = one + other[1..]
     index = 1 + Int(position) % lines.size
     lines.insert(index, header)
-    decoded = decode_lines(lines)
+    decoded = run_decode(lines)
     expect decoded == CommandResult { exit_code: 2, stderr: decoded.stderr }
     expect decoded.stderr.contains("line {index + 1}: a second header")
   })
@@ -432,7 +457,7 @@ test "a copy whose number is damaged isn't applied as another keystroke" with sc
   with_tool(() => {
     var lines = spelled_call()
     lines[4] = lines[4].replace(`"number":2,`, `"number":92,`)
-    expect decode_lines(lines) == CommandResult {
+    expect run_decode(lines) == CommandResult {
       exit_code: 1,
       stdout: whole,
       stderr: "livetext: line 5: a damaged packet was treated as lost: its numbers don't count up\n",
@@ -442,10 +467,9 @@ test "a copy whose number is damaged isn't applied as another keystroke" with sc
 
 test "a keystroke that's numbered after the hang-up is left out, and reported" with scenarios {
   with_tool(() => {
-    call = run_command("encode", input: "0 A: a\n5 A: b\n10 A: c\n").stdout
-    var lines = call.lines().map(line => "{line}\n")
+    var lines = encoded(["0 A: a", "5 A: b", "10 A: c"])
     lines[4] = lines[4].replace(`"number":1,`, `"number":7,`)
-    expect decode_lines(lines) == CommandResult {
+    expect run_decode(lines) == CommandResult {
       exit_code: 1,
       stdout: "A (0:00)\n  abc\n",
       stderr: "livetext: A: left out 1 keystroke numbered after the hang-up\n",
@@ -455,23 +479,16 @@ test "a keystroke that's numbered after the hang-up is left out, and reported" w
 
 test "the lowest-numbered hang-up counts, and keys after it answer no pause" with scenarios {
   with_tool(() => {
-    typed = "0-1 Ann: Hi\\n\n3-4.5 Edith: card\n9-10.5 Edith: igan\n"
-    lines = run_command("encode --copies 0", input: typed).stdout.lines().map(line => "{line}\n")
+    lines = encoded([`0-1 Ann: Hi\n`, "3-4.5 Edith: card", "9-10.5 Edith: igan"], copies: 0)
     stray = `{"speaker":"Ann","sent":6300,"copies":[],"new":[{"number":4,"at":6000,"key":"o"},`
       + `{"number":5,"at":6200,"key":"k"},{"number":6,"at":6200,"key":"HangUp"}]}`
     index = each(1, lines.size)
-    expect decode_lines(lines[..index] + ["{stray}\n"] + lines[index..]) == CommandResult {
+    expect run_decode(lines[..index] + ["{stray}\n"] + lines[index..]) == CommandResult {
       exit_code: 1,
       stdout: "Ann (0:00)\n  Hi\n\nEdith (0:03)\n  cardigan\n",
       stderr: "livetext: Ann: left out 3 keystrokes numbered after the hang-up\n",
     }
   })
-}
-
-fn transcript_of(lines: [Text]) -> Text {
-  decoded = decode_lines([run_command("encode", input: lines.join("\n")).stdout])
-  expect decoded == CommandResult { stdout: decoded.stdout }
-  decoded.stdout
 }
 
 const five_turns_typed: List<Text> = [
@@ -501,13 +518,14 @@ const five_turns = """
   """
 
 test "replies are turns of their own, though nobody presses Enter" with scenarios {
-  with_tool(() => { expect transcript_of(five_turns_typed) == five_turns })
+  with_tool(() => {
+    expect transcript_of(encoded(five_turns_typed)) == five_turns
+  })
 }
 
 test "the turns are the same when packets are repaired and out of order" with scenarios {
   with_tool(() => {
-    call = run_command("encode", input: five_turns_typed.join("\n")).stdout
-    lines = call.lines().map(line => "{line}\n")
+    lines = encoded(five_turns_typed)
     var delivered = List<Text>(), sent = Map<Bool, Int>()
     for line in lines[1..] {
       edit count = sent.get_or_insert(line.contains("Ann"), 0)
@@ -515,50 +533,53 @@ test "the turns are the same when packets are repaired and out of order" with sc
       count += 1
     }
 
-    expect decode_lines(lines[..1] + delivered.reversed()) == CommandResult { stdout: five_turns }
+    expect run_decode(lines[..1] + delivered.reversed()) == CommandResult { stdout: five_turns }
   })
 }
 
 test "a reply less than a second from either end of a pause doesn't cut it" with scenarios {
   with_tool(() => {
-    expect transcript_of([
+    expect transcript_of(encoded([
       "0-1 Edith: car",
       `1.999-2.5 Ann: ok\n`,
       "5-6 Edith: di",
       `7-9.001 Ann: yes\n`,
       "10-11 Edith: gan",
-    ]) == "Edith (0:00)\n  cardigan\n\nAnn (0:01)\n  ok\n  yes\n"
+    ])) == "Edith (0:00)\n  cardigan\n\nAnn (0:01)\n  ok\n  yes\n"
 
-    expect transcript_of(["0-2 Edith: cardi", "3.5-9 Ann: Take your time", "8-9 Edith: gan"])
-      == "Edith (0:00)\n  cardigan\n\nAnn (0:03)\n  Take your time\n"
+    expect transcript_of(encoded([
+      "0-2 Edith: cardi",
+      "3.5-9 Ann: Take your time",
+      "8-9 Edith: gan",
+    ])) == "Edith (0:00)\n  cardigan\n\nAnn (0:03)\n  Take your time\n"
   })
 }
 
 test "a key at the very start or end of a pause is in it" with scenarios {
   with_tool(() => {
     ann = each("2-4 Ann: yes", "5-7 Ann: yes")
-    expect transcript_of(["0-2 Edith: cardi", ann, "7-8 Edith: gan"])
+    expect transcript_of(encoded(["0-2 Edith: cardi", ann, "7-8 Edith: gan"]))
       .starts_with("Edith (0:00)\n  cardigan\n")
   })
 }
 
 test "one key is no answer, even with its copies and a hang-up" with scenarios {
   with_tool(() => {
-    expect transcript_of(["0-2 Edith: cardi", "4 Ann: ?", "7-8 Edith: gan"])
+    expect transcript_of(encoded(["0-2 Edith: cardi", "4 Ann: ?", "7-8 Edith: gan"]))
       == "Edith (0:00)\n  cardigan\n\nAnn (0:04)\n  ?\n"
   })
 }
 
 test "an answer can be exactly a second away, use Enter, or come from two people" with scenarios {
   with_tool(() => {
-    expect transcript_of([
+    expect transcript_of(encoded([
       "0-1 Ann: When",
       `2-2.1 Edith: 3\n`,
       "3.1-4 Ann: Good",
       "5 Edith: x",
       "5.5 Ben: y",
       "6.5-7 Ann: Bye",
-    ]) == """
+    ])) == """
       Ann (0:00)
         When
 
@@ -583,34 +604,34 @@ test "an answer can be exactly a second away, use Enter, or come from two people
 
 test "a correction after an answered pause stays in the turn that it corrects" with scenarios {
   with_tool(() => {
-    expect transcript_of([
+    expect transcript_of(encoded([
       "0-2 Ann: Helli",
       `3-4 Edith: Hi\n`,
       `5-5.5 Ann: \bo`,
       "7-8 Edith: Yes",
       `9-10 Ann: V\bBye`,
-    ]) == "Ann (0:00)\n  Hello\n\nEdith (0:03)\n  Hi\n  Yes\n\nAnn (0:09)\n  Bye\n"
+    ])) == "Ann (0:00)\n  Hello\n\nEdith (0:03)\n  Hi\n  Yes\n\nAnn (0:09)\n  Bye\n"
   })
 }
 
 test "a correction stays in its turn, though someone could have come in just before the mistake"
     with scenarios {
   with_tool(() => {
-    expect transcript_of([
+    expect transcript_of(encoded([
       `0-2 Edith: Come at\s`,
       "5 Edith: 3",
       `7-9 Ann: See you then\n`,
       `11-11.5 Edith: \b4`,
-    ]) == "Edith (0:00)\n  Come at 4\n\nAnn (0:07)\n  See you then\n"
+    ])) == "Edith (0:00)\n  Come at 4\n\nAnn (0:07)\n  See you then\n"
 
-    expect transcript_of([
+    expect transcript_of(encoded([
       "0-2 Edith: cardi",
       "12 Edith: h",
       `12.2-13 Ann: ok\n`,
       `13.1-14 Edith: \bgan`,
-    ]) == "Edith (0:00)\n  cardigan\n\nAnn (0:12)\n  ok\n"
+    ])) == "Edith (0:00)\n  cardigan\n\nAnn (0:12)\n  ok\n"
 
-    expect transcript_of([`0-4 Ann: Room\n13`, `6-8 Edith: Thanks\n`, `10-11 Ann: \b4`])
+    expect transcript_of(encoded([`0-4 Ann: Room\n13`, `6-8 Edith: Thanks\n`, `10-11 Ann: \b4`]))
       == "Ann (0:00)\n  Room\n  14\n\nEdith (0:06)\n  Thanks\n"
   })
 }
@@ -618,17 +639,17 @@ test "a correction stays in its turn, though someone could have come in just bef
 test "what's typed after erasing is a new turn, if it corrects no turn that's left" with scenarios {
   with_tool(() => {
     // The whole turn is erased.
-    expect transcript_of([
+    expect transcript_of(encoded([
       "0-1 Ann: Hi",
       `2-3 Edith: When?\n`,
       "4 Ann: 3",
       `6-7 Edith: Or 4?\n`,
       `9 Ann: \b4`,
-    ]) == "Ann (0:00)\n  Hi\n\nEdith (0:02)\n  When?\n  Or 4?\n\nAnn (0:09)\n  4\n"
+    ])) == "Ann (0:00)\n  Hi\n\nEdith (0:02)\n  When?\n  Or 4?\n\nAnn (0:09)\n  4\n"
 
     // There's an answered pause between erasing and typing again, or only a stray blank is erased.
     (start, reply) = each((`0-1 Ann: Hi\n3\b`, "4 Ann: 4"), (`0-1 Ann: Hi\n\n`, `4 Ann: \b4`))
-    expect transcript_of(["{start}", `2-3 Edith: When?\n`, "{reply}"])
+    expect transcript_of(encoded(["{start}", `2-3 Edith: When?\n`, "{reply}"]))
       == "Ann (0:00)\n  Hi\n\nEdith (0:02)\n  When?\n\nAnn (0:04)\n  4\n"
   })
 }
@@ -638,13 +659,13 @@ test "an answer is printed below its question, though it begins by erasing a fal
   with_tool(() => {
     // The second has one backspace too many, which erases the Enter.
     answer = each(`11-13 Edith: \bNo\n`, `10.5-12.5 Edith: \b\bNo\n`)
-    expect transcript_of([
+    expect transcript_of(encoded([
       `0-2 Ann: Did you sleep?\n`,
       `4-6 Edith: Yes\n`,
       "7 Edith: I",
       `7.5-9.5 Ann: Any pain?\n`,
       "{answer}",
-    ]) == """
+    ])) == """
       Ann (0:00)
         Did you sleep?
 
@@ -663,12 +684,12 @@ test "an answer is printed below its question, though it begins by erasing a fal
 
 test "the place of an erased Enter outlasts any number of false starts" with scenarios {
   with_tool(() => {
-    expect transcript_of([
+    expect transcript_of(encoded([
       `4-6 Edith: Yes\n`,
       `7.5-9.5 Ann: Any pain?\n`,
       `11-16.5 Edith: Mo\b\b\bMo\b\bNo\n`,
       `18-19 Ann: Good\n`,
-    ])
+    ]))
       == "Edith (0:04)\n  Yes\n\nAnn (0:07)\n  Any pain?\n\n"
         + "Edith (0:15)\n  No\n\nAnn (0:18)\n  Good\n"
   })
@@ -676,14 +697,14 @@ test "the place of an erased Enter outlasts any number of false starts" with sce
 
 test "a whole line that's retyped after someone came in moves below their turn" with scenarios {
   with_tool(() => {
-    expect transcript_of([
+    expect transcript_of(encoded([
       `0-2 Ann: Hi\n`,
       "3-6 Ann: Monday?",
       `8-9 Edith: Busy\n`,
       `10.5-17 Ann: \b\b\b\b\b\b\bFriday?`,
-    ]) == "Ann (0:00)\n  Hi\n\nEdith (0:08)\n  Busy\n\nAnn (0:14)\n  Friday?\n"
+    ])) == "Ann (0:00)\n  Hi\n\nEdith (0:08)\n  Busy\n\nAnn (0:14)\n  Friday?\n"
 
-    expect transcript_of([`0-4 Ann: Room\n3`, `6-8 Edith: Thanks\n`, `10-11 Ann: \b4`])
+    expect transcript_of(encoded([`0-4 Ann: Room\n3`, `6-8 Edith: Thanks\n`, `10-11 Ann: \b4`]))
       == "Ann (0:00)\n  Room\n\nEdith (0:06)\n  Thanks\n\nAnn (0:11)\n  4\n"
   })
 }
@@ -691,12 +712,12 @@ test "a whole line that's retyped after someone came in moves below their turn" 
 test "an erased Enter leaves no trace if nobody came in, or if the words before it are corrected"
     with scenarios {
   with_tool(() => {
-    expect transcript_of([
+    expect transcript_of(encoded([
       `0-2 Edith: Come\n`,
       `3-6 Edith: \b at 3\n`,
       `8-9 Ann: See you\n`,
       `11-12.5 Edith: \b\b4\n`,
-    ]) == "Edith (0:00)\n  Come at 4\n\nAnn (0:08)\n  See you\n"
+    ])) == "Edith (0:00)\n  Come at 4\n\nAnn (0:08)\n  See you\n"
   })
 }
 
@@ -704,9 +725,9 @@ test "an erased Enter's place outlasts blanks, and ends when something to read b
     with scenarios {
   with_tool(() => {
     start: List<Text> = [`0-2 Edith: Yes \n\n`, `2.5-3 Ann: Pain?\n`]
-    expect transcript_of(start + [`3.5 Edith: \b\b\b\s`, "4 Edith: No"])
+    expect transcript_of(encoded(start + [`3.5 Edith: \b\b\b\s`, "4 Edith: No"]))
       == "Edith (0:00)\n  Yes\n\nAnn (0:02)\n  Pain?\n\nEdith (0:04)\n  No\n"
-    expect transcript_of(start + [`3.5 Edith: \b\b\b\bs\s`, "4 Edith: No"])
+    expect transcript_of(encoded(start + [`3.5 Edith: \b\b\b\bs\s`, "4 Edith: No"]))
       == "Edith (0:00)\n  Yes No\n\nAnn (0:02)\n  Pain?\n"
   })
 }
@@ -714,19 +735,17 @@ test "an erased Enter's place outlasts blanks, and ends when something to read b
 test "a correction has to begin within 3 seconds of the erasing" with scenarios {
   with_tool(() => {
     start: List<Text> = ["0 Edith: Hi", `20 Edith: I\b`, `20.5-22 Ann: Tea?\n`]
-    expect transcript_of(start + ["22.999 Edith: !"])
+    expect transcript_of(encoded(start + ["22.999 Edith: !"]))
       == "Edith (0:00)\n  Hi!\n\nAnn (0:20)\n  Tea?\n"
-    expect transcript_of(start + ["23 Edith: Yes"])
+    expect transcript_of(encoded(start + ["23 Edith: Yes"]))
       == "Edith (0:00)\n  Hi\n\nAnn (0:20)\n  Tea?\n\nEdith (0:23)\n  Yes\n"
   })
 }
 
 test "text that's lost at an answered pause is marked in both turns" with scenarios {
   with_tool(() => {
-    typed = "0-1 Ann: Hi\n2-3 Edith: Yes\n4-6 Ann: Bye\n"
-    lines = run_command("encode --copies 0", input: typed).stdout.lines()
-    delivered = lines.filter(line => not line.contains(`"B"`)).map(line => "{line}\n")
-    expect decode_lines(delivered).stdout.starts_with("""
+    call = encoded(["0-1 Ann: Hi", "2-3 Edith: Yes", "4-6 Ann: Bye"], copies: 0)
+    expect transcript_of(without_key(call, "B")).starts_with("""
       Ann (0:00)
         Hi[text lost]
 
@@ -749,24 +768,10 @@ test "a mark is repeated after an erased Enter, and is itself the first thing to
       (`Hi\n`, `\bxNo`, "  Hi[text lost]\n\nAnn (0:03)\n  ok\n\nEdith (0:04)\n  [text lost]No\n"),
     )
 
-    typed = "0-3 Edith: {first}\n3.1 Ann: ok\n3.5-4.7 Edith: {second}\n"
-    lines = run_command("encode --copies 0", input: typed).stdout.lines()
-    delivered = lines.filter(line => not line.contains(`"x"`)).map(line => "{line}\n")
-    expect decode_lines(delivered).stdout.starts_with("Edith (0:00)\n{expected}\n")
+    call = encoded(["0-3 Edith: {first}", "3.1 Ann: ok", "3.5-4.7 Edith: {second}"], copies: 0)
+    expect transcript_of(without_key(call, "x")).starts_with("Edith (0:00)\n{expected}\n")
   })
 }
-
-// Leaves out one speaker's packets that were sent from one second to another.
-fn with_outage(call: Str, name: Str, from: Int, to: Int) -> Text {
-  call.lines()
-    .filter(line => {
-      packet = json.try_decode<packets.Packet>(line) else return true
-      packet.speaker != name or not (from * 1000 <= packet.sent <= to * 1000)
-    })
-    .join("\n")
-}
-
-fn encoded(lines: [Text]) -> Text { run_command("encode", input: lines.join("\n")).stdout }
 
 fn missing(what: Str) -> Text {
   "\n[text lost] shows where typing never arrived. Corrections may have been lost\n"
@@ -785,9 +790,9 @@ test "a lost question leaves a mark above its answer" with scenarios {
     call = with_outage(sent, "Ann", 4, 10)
     start = "Ann (0:00)\n  Tea?\n  [text lost]\n\nEdith (0:10)\n  Yes\n\n"
     end = missing("Ann: 20 keystrokes")
-    expect decode_lines([call])
+    expect run_decode(call)
       == CommandResult { stdout: "{start}Ann (0:15)\n  [text lost]Good\n{end}" }
-    expect until_in(call, "0:12 --changes")
+    expect transcript_of(call, "--until 0:12 --changes")
       == "The call until 0:12\n\n{start}Ann (0:12)\n  [text lost]\n{end}"
   })
 }
@@ -795,15 +800,18 @@ test "a lost question leaves a mark above its answer" with scenarios {
 test "a mark is repeated straight after the last turn's text, and only if someone came in"
     with scenarios {
   with_tool(() => {
-    sent = call_of([
-      "0-1 Ann: xxx",
-      `2-3 Ann: hi\n`,
-      "4-5 Ann: xxx",
-      `7-8 Ann: tea?\n\b`,
-      "9-11 Ann: xxxxxxxxx",
-      `12-13 Edith: Yes\n`,
-      `15-16 Ann: Good\n`,
-    ])
+    sent = encoded(
+      [
+        "0-1 Ann: xxx",
+        `2-3 Ann: hi\n`,
+        "4-5 Ann: xxx",
+        `7-8 Ann: tea?\n\b`,
+        "9-11 Ann: xxxxxxxxx",
+        `12-13 Edith: Yes\n`,
+        `15-16 Ann: Good\n`,
+      ],
+      copies: 0,
+    )
 
     stdout = """
       Ann (0:02)
@@ -818,8 +826,7 @@ test "a mark is repeated straight after the last turn's text, and only if someon
       {missing("Ann: 15 keystrokes")}
       """
 
-    expect decode_lines([sent.lines().filter(line => not line.contains(`"x"`)).join("\n")])
-      == CommandResult { stdout }
+    expect run_decode(without_key(sent, "x")) == CommandResult { stdout }
   })
 }
 
@@ -869,7 +876,7 @@ test "an answer is below its question, though it begins by erasing a space after
       """
 
     call = with_outage(with_outage(sent, "Edith", 6, 7), "Edith", 26, 27)
-    expect decode_lines([call]) == CommandResult { stdout }
+    expect run_decode(call) == CommandResult { stdout }
   })
 }
 
@@ -899,19 +906,19 @@ test "an answer is below its question, though a loss has a backspace on each sid
       {missing("Edith: 2 keystrokes")}
       """
 
-    expect decode_lines([with_outage(sent, "Edith", 8, 16)]) == CommandResult { stdout }
+    expect run_decode(with_outage(sent, "Edith", 8, 16)) == CommandResult { stdout }
   })
 }
 
 test "an answer is below its question, though a false start was erased long before" with scenarios {
   with_tool(() => {
-    expect transcript_of([
+    expect transcript_of(encoded([
       `0-2 Ann: Did you sleep?\n`,
       "4-5 Edith: Yes.",
       `9-10 Edith: \sI\b`,
       `20-22 Ann: Any pain?\n`,
       `60-61 Edith: \bNo\n`,
-    ])
+    ]))
       == "Ann (0:00)\n  Did you sleep?\n\nEdith (0:04)\n  Yes.\n\n"
         + "Ann (0:20)\n  Any pain?\n\nEdith (1:00)\n  No\n"
   })
@@ -922,20 +929,18 @@ test "a pause that a backspace ends is long at 3 seconds, or sooner if it's answ
   with_tool(() => {
     start: List<Text> = ["0 Edith: Hi.", `20 Edith: \sI\b`]
     joined = "Edith (0:00)\n  Hi.No\n\nAnn (0:20)\n  Tea?\n"
-    expect transcript_of(start + ["20.5 Ann: Tea?", `22.999 Edith: \bNo`]) == joined
-    expect transcript_of(start + ["20.5 Ann: Tea?", `23 Edith: \bNo`])
+    expect transcript_of(encoded(start + ["20.5 Ann: Tea?", `22.999 Edith: \bNo`])) == joined
+    expect transcript_of(encoded(start + ["20.5 Ann: Tea?", `23 Edith: \bNo`]))
       == "Edith (0:00)\n  Hi.\n\nAnn (0:20)\n  Tea?\n\nEdith (0:23)\n  No\n"
-    expect transcript_of(start + ["21 Ann: Tea?", `22 Edith: \bNo`])
+    expect transcript_of(encoded(start + ["21 Ann: Tea?", `22 Edith: \bNo`]))
       == "Edith (0:00)\n  Hi.\n\nAnn (0:21)\n  Tea?\n\nEdith (0:22)\n  No\n"
   })
 }
 
 test "there's no pause before the first key that arrived" with scenarios {
   with_tool(() => {
-    typed = "19 Ann: x\n20 Ann: \\b\n20.5 Edith: Yes\n21 Ann: Hi\n"
-    lines = run_command("encode --copies 0", input: typed).stdout.lines()
-    delivered = lines.filter(line => not line.contains(`"x"`)).map(line => "{line}\n")
-    expect decode_lines(delivered).stdout
+    call = encoded(["19 Ann: x", `20 Ann: \b`, "20.5 Edith: Yes", "21 Ann: Hi"], copies: 0)
+    expect transcript_of(without_key(call, "x"))
       .starts_with("Ann (0:20)\n  [text lost]Hi\n\nEdith (0:20)\n  Yes\n\n[text lost] shows")
   })
 }
@@ -971,17 +976,9 @@ test "people who take turns are printed in the order that they spoke" (replies: 
     at += 1000
   }
 
-  with_tool(() => { expect letters_in_order(transcript_of(lines)) == spoken })
-}
-
-fn call_of(lines: [Text]) -> Text {
-  run_command("encode --copies 0", input: lines.join("\n")).stdout
-}
-
-fn changes_in(lines: [Text]) -> Text {
-  decoded = run_command("decode --changes", input: call_of(lines))
-  expect decoded == CommandResult { stdout: decoded.stdout }
-  decoded.stdout
+  with_tool(() => {
+    expect letters_in_order(transcript_of(encoded(lines))) == spoken
+  })
 }
 
 const monday_to_friday: List<Text> = [
@@ -995,7 +992,7 @@ const monday_to_friday: List<Text> = [
 test "--changes quotes what was changed after a reply, and the answer gets its own heading"
     with scenarios {
   with_tool(() => {
-    write_file("a.call", call_of(monday_to_friday))
+    write_file("a.call", encoded(monday_to_friday, copies: 0).join(""))
     stdout = """
       Ann (0:00)
         Come on Friday?
@@ -1020,13 +1017,12 @@ test "--changes quotes what was changed after a reply, and the answer gets its o
 
 test "a reply needs 2 seconds and one key, and a turn wins a tie with a note" with scenarios {
   with_tool(() => {
-    expect changes_in([
-      "0-1 Ann: At 3",
-      "2 Edith: k",
-      `2.999-3 Ann: \b4`,
-      "5 Ben: y",
-      `5-5.5 Ann: \b5`,
-    ])
+    call = encoded(
+      ["0-1 Ann: At 3", "2 Edith: k", `2.999-3 Ann: \b4`, "5 Ben: y", `5-5.5 Ann: \b5`],
+      copies: 0,
+    )
+
+    expect transcript_of(call, "--changes")
       == "Ann (0:00)\n  At 5\n\nEdith (0:02)\n  k\n\nBen (0:05)\n  y\n\n"
         + "Ann changed this after a reply (0:05)\n  Was: At 4\n  Now: At 5\n"
   })
@@ -1034,25 +1030,36 @@ test "a reply needs 2 seconds and one key, and a turn wins a tie with a note" wi
 
 test "retyping the same words, or erasing an Enter or new text, makes no note" with scenarios {
   with_tool(() => {
-    expect changes_in([
-      `0-1 Ann: Tea?\n`,
-      `3-4 Edith: Yes\n`,
-      `6-7 Ann: \b\b?\n`,
-      `9-11 Edith: Milk\n`,
-      `13 Ann: \b`,
-      `13.5-16 Ann: \sCakr\be?\n`,
-    ]) == "Ann (0:00)\n  Tea?\n\nEdith (0:03)\n  Yes\n  Milk\n\nAnn (0:13)\n  Cake?\n"
+    call = encoded(
+      [
+        `0-1 Ann: Tea?\n`,
+        `3-4 Edith: Yes\n`,
+        `6-7 Ann: \b\b?\n`,
+        `9-11 Edith: Milk\n`,
+        `13 Ann: \b`,
+        `13.5-16 Ann: \sCakr\be?\n`,
+      ],
+      copies: 0,
+    )
+
+    expect transcript_of(call, "--changes")
+      == "Ann (0:00)\n  Tea?\n\nEdith (0:03)\n  Yes\n  Milk\n\nAnn (0:13)\n  Cake?\n"
   })
 }
 
 test "a note quotes each line that was erased, and can cut its own speaker's turn" with scenarios {
   with_tool(() => {
-    expect changes_in([
-      `0-3 Ann: Hi\nBen is ill\n\nSorry\n`,
-      `5-8 Edith: Bring 2\n`,
-      "10-12 Ann: {`\b`.repeat(18)}",
-      `15-19 Edith: \b\b3\nThanks\n`,
-    ]) == """
+    call = encoded(
+      [
+        `0-3 Ann: Hi\nBen is ill\n\nSorry\n`,
+        `5-8 Edith: Bring 2\n`,
+        "10-12 Ann: {`\b`.repeat(18)}",
+        `15-19 Edith: \b\b3\nThanks\n`,
+      ],
+      copies: 0,
+    )
+
+    expect transcript_of(call, "--changes") == """
       Ann (0:00)
         Hi
 
@@ -1077,15 +1084,20 @@ test "a note quotes each line that was erased, and can cut its own speaker's tur
 
 test "someone who never presses Enter is quoted from an earlier reply" with scenarios {
   with_tool(() => {
-    expect changes_in([
-      "0-1 Ann: Hello",
-      "3-4 Edith: Hi",
-      "6-7 Ann: At 3",
-      "9-10 Edith: No",
-      `12-12.5 Ann: \b4`,
-      "14-15 Edith: OK",
-      `17-17.5 Ann: \b5`,
-    ]) == """
+    call = encoded(
+      [
+        "0-1 Ann: Hello",
+        "3-4 Edith: Hi",
+        "6-7 Ann: At 3",
+        "9-10 Edith: No",
+        `12-12.5 Ann: \b4`,
+        "14-15 Edith: OK",
+        `17-17.5 Ann: \b5`,
+      ],
+      copies: 0,
+    )
+
+    expect transcript_of(call, "--changes") == """
       Ann (0:00)
         Hello
 
@@ -1115,16 +1127,18 @@ test "someone who never presses Enter is quoted from an earlier reply" with scen
 
 test "a note quotes marks, and the list of what's missing stays last" with scenarios {
   with_tool(() => {
-    call = call_of([
-      `0-1 Ann: Take\s`,
-      "1.5 Ann: x",
-      `2-2.5 Ann: \s2`,
-      "4-5 Edith: OK",
-      `7-8 Ann: \b\b\b\b 1`,
-      "9 Ann: x",
-    ])
+    call = encoded(
+      [
+        `0-1 Ann: Take\s`,
+        "1.5 Ann: x",
+        `2-2.5 Ann: \s2`,
+        "4-5 Edith: OK",
+        `7-8 Ann: \b\b\b\b 1`,
+        "9 Ann: x",
+      ],
+      copies: 0,
+    )
 
-    delivered = call.lines().filter(line => not line.contains(`"x"`))
     stdout = """
       Ann (0:00)
         Take [text lost] 1[text lost]
@@ -1142,19 +1156,18 @@ test "a note quotes marks, and the list of what's missing stays last" with scena
 
       """
 
-    expect run_command("decode --changes", input: delivered.join("\n")) == CommandResult { stdout }
+    expect run_decode(without_key(call, "x"), "--changes") == CommandResult { stdout }
   })
 }
 
 test "notes that tie are in their speakers' listed order" with scenarios {
   with_tool(() => {
-    expect changes_in([
-      `0-1 Ben: No\s`,
-      "0-1 Ann: Go",
-      "3-4 Edith: Why",
-      `6-6.5 Ben: \bw`,
-      `6-6.5 Ann: \b\b`,
-    ]) == """
+    call = encoded(
+      [`0-1 Ben: No\s`, "0-1 Ann: Go", "3-4 Edith: Why", `6-6.5 Ben: \bw`, `6-6.5 Ann: \b\b`],
+      copies: 0,
+    )
+
+    expect transcript_of(call, "--changes") == """
       Ben (0:00)
         Now
 
@@ -1181,36 +1194,35 @@ test "encode refuses --changes" with scenarios {
   })
 }
 
-test "--changes reports damage as before, and a key after a hang-up is no reply" with scenarios {
+test "damage is reported the same with --changes, and a key after a hang-up is no reply"
+    with scenarios {
   with_tool(() => {
-    call = call_of(["0 Edith: Hi", "1-2 Ann: At 3", `9-10 Ann: \b4`])
+    call = encoded(["0 Edith: Hi", "1-2 Ann: At 3", `9-10 Ann: \b4`], copies: 0)
     damage = each(
       `{"speaker":"Edith","sent":5100,"copies":[],"new":[{"number":3,"at":5000,"key":"k"}]}`,
       `{"speaker":"Edi`,
       `{"speakers":["Ann"]}`,
     )
 
-    decoded = run_command("decode --changes", input: call + damage)
+    decoded = run_decode(call + ["{damage}"], "--changes")
     expect decoded.exit_code != 0
-    expect decoded == run_command("decode", input: call + damage)
+    expect decoded == run_decode(call + ["{damage}"])
   })
-}
-
-fn until_in(call: Str, arguments: Str) -> Text {
-  decoded = run_command("decode --until {arguments}", input: call)
-  expect decoded == CommandResult { stdout: decoded.stdout }
-  decoded.stdout
 }
 
 test "--until leaves out the talk that came after the time" with scenarios {
   with_tool(() => {
-    write_file("a.call", call_of([
-      `0-2 Ann: Tablets?\n`,
-      `5-8 Edith: Two at night\n`,
-      `11-12 Ann: Good\n`,
-      `15-18 Edith: Now, my will\n`,
-    ]))
+    call = encoded(
+      [
+        `0-2 Ann: Tablets?\n`,
+        `5-8 Edith: Two at night\n`,
+        `11-12 Ann: Good\n`,
+        `15-18 Edith: Now, my will\n`,
+      ],
+      copies: 0,
+    )
 
+    write_file("a.call", call.join(""))
     stdout = """
       The call until 0:12
 
@@ -1231,18 +1243,21 @@ test "--until leaves out the talk that came after the time" with scenarios {
 
 test "words that were erased after the time still stand, and notes stop there too" with scenarios {
   with_tool(() => {
-    call = call_of([
-      "0-3 Ann: Come on Monday?",
-      "5-6 Edith: Yes",
-      `9-9.6 Ann: \b\b\b\b\b\b\b`,
-      "10-10.8 Ann: Fri",
-      "11-12 Ann: day?",
-      "15-15.5 Edith: Oh",
-    ])
+    call = encoded(
+      [
+        "0-3 Ann: Come on Monday?",
+        "5-6 Edith: Yes",
+        `9-9.6 Ann: \b\b\b\b\b\b\b`,
+        "10-10.8 Ann: Fri",
+        "11-12 Ann: day?",
+        "15-15.5 Edith: Oh",
+      ],
+      copies: 0,
+    )
 
-    expect until_in(call, "0:08 --changes")
+    expect transcript_of(call, "--until 0:08 --changes")
       == "The call until 0:08\n\nAnn (0:00)\n  Come on Monday?\n\nEdith (0:05)\n  Yes\n"
-    expect until_in(call, "0:10 --changes")
+    expect transcript_of(call, "--until 0:10 --changes")
       == "The call until 0:10\n\nAnn (0:00)\n  Come on Fri\n\nEdith (0:05)\n  Yes\n\n"
         + "Ann changed this after a reply (0:09)\n  Was: Come on Monday?\n  Now: Come on Fri\n"
   })
@@ -1252,15 +1267,18 @@ const around_nine: List<Text> = ["8-8.999 Ann: Hel", "9-9.5 Ann: lo", "9-9.4 Ben
 
 test "--until takes the whole of its second, and stops even inside a word" with scenarios {
   with_tool(() => {
-    expect until_in(call_of(around_nine), "0:08") == "The call until 0:08\n\nAnn (0:08)\n  Hel\n"
-    expect until_in(call_of(around_nine), "0:07") == "The call until 0:07\n"
+    call = encoded(around_nine, copies: 0)
+    expect transcript_of(call, "--until 0:08") == "The call until 0:08\n\nAnn (0:08)\n  Hel\n"
+    expect transcript_of(call, "--until 0:07") == "The call until 0:07\n"
   })
 }
 
 test "a time after the end gives the usual transcript under the first line" with scenarios {
   with_tool(() => {
     time = each("1:02:03", "99999999999999999999:00:00")
-    expect until_in(call_of([`0-0.5 Ann: Hi\n`, `3599-3600.5 Edith: Bye\n`]), time)
+    call = encoded([`0-0.5 Ann: Hi\n`, `3599-3600.5 Edith: Bye\n`], copies: 0)
+
+    expect transcript_of(call, "--until {time}")
       == "The call until {time}\n\nAnn (0:00)\n  Hi\n\nEdith (59:59)\n  Bye\n"
   })
 }
@@ -1276,16 +1294,15 @@ test "if a clock goes back, typing still ends before the first key that's too la
       \{"speaker":"Ann","sent":7800,"copies":[],"new":[\{"number":4,"at":2000,"key":"HangUp"}]}
       """
 
-    expect until_in(call, "0:05") == "The call until 0:05\n\nAnn (0:01)\n  OK\n"
+    expect transcript_of([call], "--until 0:05") == "The call until 0:05\n\nAnn (0:01)\n  OK\n"
   })
 }
 
 test "a loss that may have been before the time has a mark, and a later one has none"
     with scenarios {
   with_tool(() => {
-    call = call_of([`0-1 Ann: Hi\n`, "3-4 Edith: Yes", "6-7 Ann: xx", "20-23 Ann: axbx"])
-    delivered = call.lines().filter(line => not line.contains(`"x"`)).join("\n")
-    expect until_in(delivered, "0:08") == """
+    call = encoded([`0-1 Ann: Hi\n`, "3-4 Edith: Yes", "6-7 Ann: xx", "20-23 Ann: axbx"], copies: 0)
+    expect transcript_of(without_key(call, "x"), "--until 0:08") == """
       The call until 0:08
 
       Ann (0:00)
@@ -1306,7 +1323,7 @@ test "a loss that may have been before the time has a mark, and a later one has 
   })
 }
 
-test "--until reports damage as before, wherever in the file it is" with scenarios {
+test "damage is reported the same with --until, wherever in the file it is" with scenarios {
   with_tool(() => {
     (damage, exit_code) = each(
       ("not a packet", u8(1)),
@@ -1316,11 +1333,11 @@ test "--until reports damage as before, wherever in the file it is" with scenari
       (`{"speakers":["Ann"]}`, u8(2)),
     )
 
-    input = call_of(around_nine) + damage
-    expect run_command("decode --until 0:07", input: input) == CommandResult {
+    call = encoded(around_nine, copies: 0) + ["{damage}"]
+    expect run_decode(call, "--until 0:07") == CommandResult {
       exit_code,
       stdout: if exit_code == 1 { "The call until 0:07\n" } else { "" },
-      stderr: run_command("decode", input: input).stderr,
+      stderr: run_decode(call).stderr,
     }
   })
 }
@@ -1328,12 +1345,12 @@ test "--until reports damage as before, wherever in the file it is" with scenari
 test "a time that no heading shows is refused, and encode refuses --until" with scenarios {
   with_tool(() => {
     time = each("8", "0:60", "05:00", "75:00")
-    refused = run_command("decode --until {time}", input: call_of(["0-0.5 Ann: Hi"]))
+    refused = run_decode(encoded(["0-0.5 Ann: Hi"], copies: 0), "--until {time}")
     expect refused == CommandResult { exit_code: 2, stderr: refused.stderr }
     expect refused.stderr.contains("must be a time as a heading shows it")
 
-    encoded = run_command("encode --until 0:08", input: "0 Ann: H\n")
-    expect encoded == CommandResult { exit_code: 2, stderr: encoded.stderr }
-    expect encoded.stderr.contains("--until")
+    misplaced = run_command("encode --until 0:08", input: "0 Ann: H\n")
+    expect misplaced == CommandResult { exit_code: 2, stderr: misplaced.stderr }
+    expect misplaced.stderr.contains("--until")
   })
 }
