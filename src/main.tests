@@ -2,112 +2,41 @@
 import json
 import server/scenarios { CommandResult, run_command, start_command, write_file }
 import ./keys
+import ./tests/helpers/network { Fate, deliver, is_carried, with_outage, without_key }
 import ./model as plain { Heard }
-import ./typist
+import ./tests/helpers/typist
 
-fn with_tool(scene: fn()) {
+pub fn with_tool(scene: fn()) {
   scenarios.run(main, autostart: false, files: [("typing", "0.1 Ann: a\n0.4 Ann: \\b\n")], scene)
 }
 
 // The saved call for this timed typing, as lines that keep their line breaks. Line 0 is the header.
-fn encoded(typing: [Text], copies: packets.Copies? = none) -> List<Text> {
+pub fn encoded(typing: [Text], copies: packets.Copies? = none) -> List<Text> {
   option = if copies is some(count) { " --copies {count}" } else { "" }
   run_command("encode{option}", input: typing.join("\n")).stdout.lines().map(line => "{line}\n")
 }
 
 // Each letter is new in a packet of its own.
-fn spelled_call() -> List<Text> { encoded(["0-2.1 Ann: abcdefgh"]) }
+pub fn spelled_call() -> List<Text> { encoded(["0-2.1 Ann: abcdefgh"]) }
 
-const whole = "Ann (0:00)\n  abcdefgh\n"
+pub const spelled_transcript = "Ann (0:00)\n  abcdefgh\n"
 
-fn run_decode(call: [Text], options: Str = "") -> CommandResult {
+pub fn run_decode(call: [Text], options: Str = "") -> CommandResult {
   run_command("decode {options}".trim(), input: call.join(""))
 }
 
 // What `decode` prints, for a call in which it has to find no damage.
-fn transcript_of(call: [Text], options: Str = "") -> Text {
+pub fn transcript_of(call: [Text], options: Str = "") -> Text {
   decoded = run_decode(call, options)
   expect decoded == CommandResult { stdout: decoded.stdout }
   decoded.stdout
-}
-
-// Loses a key wherever it was typed, by leaving out each packet that carries it. All else in those
-// packets goes too, so encode with no copies, and give the key a letter that's used for nothing
-// else.
-fn without_key(call: [Text], key: Str) -> List<Text> {
-  call.filter(line => not line.contains("\"key\":\"{key}\""))
-}
-
-// Leaves out one speaker's packets that were sent from one second to another.
-fn with_outage(call: [Text], name: Str, from: Int, to: Int) -> List<Text> {
-  call.filter(line => {
-    packet = json.try_decode<packets.Packet>(line) else return true
-    packet.speaker != name or not (from * 1000 <= packet.sent <= to * 1000)
-  })
-}
-
-test "encode prints a header and then the packets" with scenarios {
-  typed = `{"number":0,"at":100,"key":"a"}`
-  erased = `{"number":1,"at":400,"key":"Backspace"},{"number":2,"at":400,"key":"HangUp"}`
-  stdout = """
-    \{"speakers":["Ann"]}
-    \{"speaker":"Ann","sent":300,"copies":[],"new":[{typed}]}
-    \{"speaker":"Ann","sent":600,"copies":[{typed}],"new":[{erased}]}
-    \{"speaker":"Ann","sent":900,"copies":[{erased}],"new":[]}
-
-    """
-
-  with_tool(() => {
-    expect run_command("encode typing --copies 1") == CommandResult { stdout }
-  })
-}
-
-test "encode prints nothing if the typing is wrong or missing" with scenarios {
-  with_tool(() => {
-    expect run_command("encode", input: "2 Ann: a\n1 Ann: b\n") == CommandResult {
-      exit_code: 2,
-      stderr: "livetext: line 2: this speaker's time goes backward\n",
-    }
-
-    expect run_command("encode x")
-      == CommandResult { exit_code: 2, stderr: "livetext: \"x\": no such file or folder\n" }
-    expect run_command("encode typing --copies 10").exit_code == 2
-  })
-}
-
-test "encode refuses a range with spaces, and doesn't take it for part of a name" with scenarios {
-  with_tool(() => {
-    expect run_command("encode", input: "0 Mary-Jo: Hello\n1 - 4 Ann: Hi\n") == CommandResult {
-      exit_code: 2,
-      stderr: "livetext: line 2: a name can't begin with -, and a range has no spaces, as in `1-4`\n",
-    }
-  })
-}
-
-test "encode refuses a range with a word processor's dash" with scenarios {
-  with_tool(() => {
-    expect run_command("encode", input: "0 Mary–Jo: Hello\n1 – 4 Ann: Hi\n") == CommandResult {
-      exit_code: 2,
-      stderr: "livetext: line 2: a name can't begin with -, and a range has no spaces, as in `1-4`\n",
-    }
-  })
-}
-
-test "encode refuses a name with a colon, though keys may have one" with scenarios {
-  with_tool(() => {
-    input = "0 Ann: Note: come at 3:30\n1 Edith: Yes\n2 Ann:Note: two tablets\n"
-    expect run_command("encode", input: input) == CommandResult {
-      exit_code: 2,
-      stderr: "livetext: line 3: a name can't contain a colon, and is followed by a colon and a space\n",
-    }
-  })
 }
 
 test "a saved call still opens if a name in it begins with a dash, or has a colon" with scenarios {
   with_tool(() => {
     start = each("- 4 ", "– 4 ", "\u{2212}4 ", "Note:")
     expect run_decode(spelled_call().map(line => line.replace("Ann", "{start}Ann")))
-      == CommandResult { stdout: "{start}{whole}" }
+      == CommandResult { stdout: "{start}{spelled_transcript}" }
   })
 }
 
@@ -124,11 +53,11 @@ fn first_turn(lines: [Text]) -> Text { transcript_of(lines).lines()[1].trim() }
 test "two lost packets in a row are repaired, and three leave a mark" with scenarios {
   with_tool(() => {
     lines = spelled_call()
-    expect run_decode(lines) == CommandResult { stdout: whole }
-    expect run_decode(lines[..3] + lines[5..]) == CommandResult { stdout: whole }
+    expect run_decode(lines) == CommandResult { stdout: spelled_transcript }
+    expect run_decode(lines[..3] + lines[5..]) == CommandResult { stdout: spelled_transcript }
     expect first_turn(lines[..3] + lines[6..]) == "ab[text lost]defgh"
     expect first_turn(lines[..1] + lines[4..]) == "[text lost]bcdefgh"
-    expect run_decode(lines[..9]) == CommandResult { stdout: whole }
+    expect run_decode(lines[..9]) == CommandResult { stdout: spelled_transcript }
     expect first_turn(lines[..8]) == "abcdefg[text lost]"
     expect first_turn(lines[..1]) == "[text lost]"
   })
@@ -138,7 +67,7 @@ test "late and repeated packets change nothing" with scenarios {
   with_tool(() => {
     lines = spelled_call()
     expect run_decode(lines[..1] + lines[1..].reversed() + ["\r\n"] + lines[1..])
-      == CommandResult { stdout: whole }
+      == CommandResult { stdout: spelled_transcript }
   })
 }
 
@@ -172,7 +101,7 @@ test "damage is reported, and the rest of the call is still read" with scenarios
 
       """
 
-    expect run_decode(lines) == CommandResult { exit_code: 1, stdout: whole, stderr }
+    expect run_decode(lines) == CommandResult { exit_code: 1, stdout: spelled_transcript, stderr }
   })
 }
 
@@ -205,7 +134,8 @@ test "a later line that only looks like a header is a damaged packet" with scena
   with_tool(() => {
     line = each(`{"speakers":["Ann"`, `{"speakers":"Ann"}`, "\{}")
     decoded = run_decode(spelled_call() + ["{line}\n"])
-    expect decoded == CommandResult { exit_code: 1, stdout: whole, stderr: decoded.stderr }
+    expect decoded
+      == CommandResult { exit_code: 1, stdout: spelled_transcript, stderr: decoded.stderr }
     expect decoded.stderr.starts_with("livetext: line 12: a damaged packet")
   })
 }
@@ -214,8 +144,6 @@ type Person = ann | ben | mum
 type Press = letter | space | enter | backspace
 type Delay = Int where 0 <= it <= 4
 type FewCopies = Int where 0 <= it <= 3
-type OutageLength = Int where 1 <= it <= 12
-type Fate = arrives | late | twice | lost(OutageLength)
 
 data Step { person: Person, delay: Delay, press: Press }
 
@@ -243,23 +171,6 @@ fn typing_for(steps: [Step]) -> Text {
   }
 
   text
-}
-
-// The header always arrives, and the fates repeat for as long as there are packets.
-fn deliver(call: [Text], fates: [Fate]) -> List<Text> {
-  if fates.is_empty() { return copy call }
-  var on_time = copy call[..1], late = List<Text>(), outage_end = 0
-  for index, line in call[1..] {
-    if index < outage_end { continue }
-    match fates[index % fates.size] {
-      :arrives => on_time.push(line)
-      :late => late.push(line)
-      :twice => on_time.extend([line, line])
-      :lost(length) => outage_end = index + length
-    }
-  }
-
-  on_time + late.reversed()
 }
 
 fn has_arrived(person: Person, number: Int, delivered: [Text]) -> Bool {
@@ -327,21 +238,10 @@ test "whatever happens to the packets, each person's text matches a simple model
   })
 }
 
-// Goes by when each packet was sent, and not by what it holds, so that `encode` is checked too.
-fn is_carried(name: Str, at: Int, copies: Int, delivered: [Text]) -> Bool {
-  for later in 0..=copies {
-    start = "\{\"speaker\":\"{name}\",\"sent\":{at - at % 300 + 300 + later * 300},"
-    if delivered.any(line => line.starts_with(start)) { return true }
-  }
-
-  false
-}
-
-type FewLines = List<typist.Line> where it.size <= 12
 type EarlySecond = Int where 0 <= it <= 30
 
 test "whatever is typed and lost, the two commands print just what a simple model does" (
-  lines: FewLines,
+  lines: typist.FewLines,
   fates: List<Fate>,
   copies: packets.Copies,
   second: EarlySecond,
@@ -374,7 +274,7 @@ type Skip = Int where 0 <= it <= 2
 data Stray { speaker: u8, skip: Skip, second: StraySecond, pressed: StrayKeys, position: u16 }
 
 test "nothing that's numbered after a hang-up changes the transcript, and it's reported" (
-  lines: FewLines,
+  lines: typist.FewLines,
   fates: List<Fate>,
   strays: List<Stray>,
 ) with scenarios {
@@ -417,8 +317,8 @@ table Spelling    | before: Str | after: Str {
 }
 
 test "whatever would begin a call is refused on any later line" (
-  first: FewLines,
-  second: FewLines?,
+  first: typist.FewLines,
+  second: typist.FewLines?,
   spelling: Spelling,
   position: u16,
 ) with scenarios {
@@ -459,7 +359,7 @@ test "a copy whose number is damaged isn't applied as another keystroke" with sc
     lines[4] = lines[4].replace(`"number":2,`, `"number":92,`)
     expect run_decode(lines) == CommandResult {
       exit_code: 1,
-      stdout: whole,
+      stdout: spelled_transcript,
       stderr: "livetext: line 5: a damaged packet was treated as lost: its numbers don't count up\n",
     }
   })
@@ -1183,14 +1083,6 @@ test "notes that tie are in their speakers' listed order" with scenarios {
         Now: [nothing]
 
       """
-  })
-}
-
-test "encode refuses --changes" with scenarios {
-  with_tool(() => {
-    refused = run_command("encode --changes", input: "0 Ann: H\n")
-    expect refused == CommandResult { exit_code: 2, stderr: refused.stderr }
-    expect refused.stderr.contains("--changes")
   })
 }
 

@@ -1,4 +1,4 @@
-import ./typist
+import ./tests/helpers/typist
 
 fn read_all(text: Str) -> Map<Name, List<Keystroke>> {
   var reader = Reader.new()

@@ -1,5 +1,5 @@
 // Writes timed typing for drawn tests, along with the keystrokes that README.md says it stands for.
-import ./keys { Key, Keystroke }
+import ../../keys { Key, Keystroke }
 
 table Person | shown: Str {
   ann        | "Ann"
@@ -29,6 +29,8 @@ type Presses = List<Press> where 1 <= it.size <= 6
 
 // A line begins after a wait, which runs from the same speaker's last line, so speakers overlap.
 pub data Line { person: Person, wait: Length, range: Length?, presses: Presses, has_comment: Bool }
+
+pub type FewLines = List<Line> where it.size <= 12
 
 pub data Typed { text: Text, keystrokes: Map<Text, List<Keystroke>> }
 
