@@ -3,6 +3,7 @@ import ./keys { Key, Keystroke, Name }
 import ./model { Heard }
 import ./packets { Packet }
 import ./screen { Gap, Pause, Piece }
+import ./tests/helpers/printout { lines_under }
 import ./until { Until }
 
 fn typed(at: Millis, text: Str) -> List<Piece> {
@@ -377,13 +378,6 @@ test "it's the model's too when people keep changing their words" (edits: List<E
   for heard in [heard_editing(edits), heard_editing(edits.map(it => Edit { ..it, loss: 0 }))] {
     expect with_changes(heard) == model.transcript(heard, shows_changes: true)
   }
-}
-
-// The lines of each block whose heading begins like this.
-fn lines_under(heading: Str, printed: Str) -> List<Text> {
-  printed.split_text("\n\n")
-    .filter(block => block.starts_with(heading))
-    .flat_map(block => block.lines()[1..].map(line => "{line.trim()}"))
 }
 
 fn quoted_as(label: Str, name: Str, printed: Str) -> List<Text> {
