@@ -1,8 +1,6 @@
-// These tests run the real main on a simulated machine.
-import server/scenarios { CommandResult, run_command, start_command, write_file }
-import ./tests/helpers/network { Fate, deliver, is_carried, with_outage, without_key }
-import ./model as plain { Heard }
-import ./tests/helpers/typist
+// Runs the real main on a simulated machine. The tests that use these helpers are in src/tests/,
+// which has a file for each subject.
+import server/scenarios { CommandResult, run_command, start_command }
 
 pub fn with_tool(scene: fn()) {
   scenarios.run(main, autostart: false, files: [("typing", "0.1 Ann: a\n0.4 Ann: \\b\n")], scene)
@@ -35,178 +33,5 @@ test "a reader that goes away ends the tool with 141" with scenarios {
     process = start_command("encode typing")
     process.close_output()
     expect process.wait_for_exit(1m) == 141
-  })
-}
-
-type EarlySecond = Int where 0 <= it <= 30
-
-test "whatever is typed and lost, the two commands print just what a simple model does" (
-  lines: typist.FewLines,
-  fates: List<Fate>,
-  copies: packets.Copies,
-  second: EarlySecond,
-) with scenarios {
-  typed = typist.type_out(lines)
-  with_tool(() => {
-    delivered = deliver(encoded([typed.text], copies), fates)
-    heard = typed.keystrokes.map((name, keystrokes) => {
-      Heard {
-        name,
-        keystrokes: keystrokes.filter(it => is_carried(name, it.at, copies, delivered)),
-      }
-    })
-
-    expect transcript_of(delivered) == plain.transcript(heard)
-    expect transcript_of(delivered, "--changes") == plain.transcript(heard, shows_changes: true)
-
-    time = "0:{second.zero_pad(2)}"
-    part = plain.transcript(plain.until(heard, second), shows_changes: true)
-    expect transcript_of(delivered, "--changes --until {time}")
-      == "The call until {time}\n{if part == "" { "" } else { "\n" }}{part}"
-  })
-}
-
-test "--until leaves out the talk that came after the time" with scenarios {
-  with_tool(() => {
-    call = encoded(
-      [
-        `0-2 Ann: Tablets?\n`,
-        `5-8 Edith: Two at night\n`,
-        `11-12 Ann: Good\n`,
-        `15-18 Edith: Now, my will\n`,
-      ],
-      copies: 0,
-    )
-
-    write_file("a.call", call.join(""))
-    stdout = """
-      The call until 0:12
-
-      Ann (0:00)
-        Tablets?
-
-      Edith (0:05)
-        Two at night
-
-      Ann (0:11)
-        Good
-
-      """
-
-    expect run_command("decode --until 0:12 a.call") == CommandResult { stdout }
-  })
-}
-
-test "words that were erased after the time still stand, and notes stop there too" with scenarios {
-  with_tool(() => {
-    call = encoded(
-      [
-        "0-3 Ann: Come on Monday?",
-        "5-6 Edith: Yes",
-        `9-9.6 Ann: \b\b\b\b\b\b\b`,
-        "10-10.8 Ann: Fri",
-        "11-12 Ann: day?",
-        "15-15.5 Edith: Oh",
-      ],
-      copies: 0,
-    )
-
-    expect transcript_of(call, "--until 0:08 --changes")
-      == "The call until 0:08\n\nAnn (0:00)\n  Come on Monday?\n\nEdith (0:05)\n  Yes\n"
-    expect transcript_of(call, "--until 0:10 --changes")
-      == "The call until 0:10\n\nAnn (0:00)\n  Come on Fri\n\nEdith (0:05)\n  Yes\n\n"
-        + "Ann changed this after a reply (0:09)\n  Was: Come on Monday?\n  Now: Come on Fri\n"
-  })
-}
-
-const around_nine: List<Text> = ["8-8.999 Ann: Hel", "9-9.5 Ann: lo", "9-9.4 Ben: Hi"]
-
-test "--until takes the whole of its second, and stops even inside a word" with scenarios {
-  with_tool(() => {
-    call = encoded(around_nine, copies: 0)
-    expect transcript_of(call, "--until 0:08") == "The call until 0:08\n\nAnn (0:08)\n  Hel\n"
-    expect transcript_of(call, "--until 0:07") == "The call until 0:07\n"
-  })
-}
-
-test "a time after the end gives the usual transcript under the first line" with scenarios {
-  with_tool(() => {
-    time = each("1:02:03", "99999999999999999999:00:00")
-    call = encoded([`0-0.5 Ann: Hi\n`, `3599-3600.5 Edith: Bye\n`], copies: 0)
-
-    expect transcript_of(call, "--until {time}")
-      == "The call until {time}\n\nAnn (0:00)\n  Hi\n\nEdith (59:59)\n  Bye\n"
-  })
-}
-
-test "if a clock goes back, typing still ends before the first key that's too late" with scenarios {
-  with_tool(() => {
-    call = """
-      \{"speakers":["Ann"]}
-      \{"speaker":"Ann","sent":1200,"copies":[],"new":[\{"number":0,"at":1000,"key":"O"}]}
-      \{"speaker":"Ann","sent":1800,"copies":[],"new":[\{"number":1,"at":1500,"key":"K"}]}
-      \{"speaker":"Ann","sent":7200,"copies":[],"new":[\{"number":2,"at":7000,"key":"!"}]}
-      \{"speaker":"Ann","sent":7500,"copies":[],"new":[\{"number":3,"at":2000,"key":"?"}]}
-      \{"speaker":"Ann","sent":7800,"copies":[],"new":[\{"number":4,"at":2000,"key":"HangUp"}]}
-      """
-
-    expect transcript_of([call], "--until 0:05") == "The call until 0:05\n\nAnn (0:01)\n  OK\n"
-  })
-}
-
-test "a loss that may have been before the time has a mark, and a later one has none"
-    with scenarios {
-  with_tool(() => {
-    call = encoded([`0-1 Ann: Hi\n`, "3-4 Edith: Yes", "6-7 Ann: xx", "20-23 Ann: axbx"], copies: 0)
-    expect transcript_of(without_key(call, "x"), "--until 0:08") == """
-      The call until 0:08
-
-      Ann (0:00)
-        Hi
-        [text lost]
-
-      Edith (0:03)
-        Yes
-
-      Ann (0:08)
-        [text lost]
-
-      [text lost] shows where typing never arrived. Corrections may have been lost
-      with it, so the words just before it may be wrong. What's missing:
-        Ann: 2 keystrokes
-
-      """
-  })
-}
-
-test "damage is reported the same with --until, wherever in the file it is" with scenarios {
-  with_tool(() => {
-    (damage, exit_code) = each(
-      ("not a packet", u8(1)),
-      (`{"speaker":"Ben","sent":0,"copies":[],"new":[{"number":1,"at":9400,"key":"o"}]}`, u8(1)),
-      (`{"speaker":"Ben","sent":0,"copies":[],"new":[{"number":3,"at":5000,"key":"k"}]}`, u8(1)),
-      (`{"speaker":"Eve","sent":0,"copies":[],"new":[{"number":0,"at":9000,"key":"k"}]}`, u8(1)),
-      (`{"speakers":["Ann"]}`, u8(2)),
-    )
-
-    call = encoded(around_nine, copies: 0) + ["{damage}"]
-    expect run_decode(call, "--until 0:07") == CommandResult {
-      exit_code,
-      stdout: if exit_code == 1 { "The call until 0:07\n" } else { "" },
-      stderr: run_decode(call).stderr,
-    }
-  })
-}
-
-test "a time that no heading shows is refused, and encode refuses --until" with scenarios {
-  with_tool(() => {
-    time = each("8", "0:60", "05:00", "75:00")
-    refused = run_decode(encoded(["0-0.5 Ann: Hi"], copies: 0), "--until {time}")
-    expect refused == CommandResult { exit_code: 2, stderr: refused.stderr }
-    expect refused.stderr.contains("must be a time as a heading shows it")
-
-    misplaced = run_command("encode --until 0:08", input: "0 Ann: H\n")
-    expect misplaced == CommandResult { exit_code: 2, stderr: misplaced.stderr }
-    expect misplaced.stderr.contains("--until")
   })
 }
