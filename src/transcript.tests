@@ -1,8 +1,10 @@
-import ./call { Call }
 import ./keys { Key, Keystroke, Name }
 import ./model { Heard }
-import ./packets { Packet }
 import ./screen { Gap, Pause, Piece }
+import ./tests/helpers/drawn_calls {
+  Burst, Delay, Edit, Loss, Person, Press, Step, heard_editing, heard_in, received, steps_of,
+  transcribed, without_early_hang_ups,
+}
 import ./tests/helpers/printout { lines_under }
 import ./until { Until }
 
@@ -141,124 +143,12 @@ test "a speaker has only lost everything if nothing of theirs arrived" {
   expect describe_loss(ann) == "  Ann: everything after 1:01\n"
 }
 
-// The header's order isn't that of the alphabet, so that a tie can tell them apart.
-type Person = mum | ann | ben
-
-table Press | key: Key {
-  letter    | :character("a")
-  emoji     | :character("👍🏽")
-  full_stop | :character(".")
-  space     | :character(" ")
-  wide      | :character("\u{3000}")
-  enter     | :enter
-  backspace | :backspace
-  hang_up   | :hang_up
-}
-
-// These are on each side of every limit in the rules. A clock can also go back, or run for hours.
-const delays_ms = [
-  0, 0, 1, 500, 999, 1000, 1999, 2000, 2999, 3000, 9999, 10_000, -2000, 59_000, 4_000_000,
-]
-
-type Delay = Int where 0 <= it < delays_ms.size
-
-// How many of the speaker's keystrokes were lost just before this one.
-const losses = [0, 0, 0, 0, 0, 1, 2, 1000]
-type Loss = Int where 0 <= it < losses.size
-
-data Step { person: Person, delay: Delay, loss: Loss, press: Press }
-
-fn heard_in(steps: [Step]) -> List<Heard> {
-  var heard = Person.all.map(person => Heard { name: person.name, keystrokes: [] }), at = 0
-  for step in steps {
-    at = (at + delays_ms[step.delay]).abs()
-    edit keystrokes = heard[Int(step.person)].keystrokes
-    number = (keystrokes.last()?.number else -1) + 1 + losses[step.loss]
-    keystrokes.push(Keystroke { number, at, key: step.press.key })
-  }
-
-  heard
-}
-
-// What follows a hang-up is left out, so without this, few drawn calls would be long.
-fn without_early_hang_ups(steps: [Step]) -> List<Step> {
-  var kept = List<Step>()
-  for index, step in steps {
-    is_early = step.press == :hang_up and steps[index + 1..].any(it => it.person == step.person)
-    if not is_early { kept.push(step) }
-  }
-
-  kept
-}
-
-fn call_of(heard: [Heard]) -> Call {
-  var receiver = Call(heard.map(it => Name(it.name)))
-  for Heard { name, keystrokes } in reverse heard {
-    for keystroke in reverse keystrokes {
-      packet = Packet { speaker: name, sent: 0, copies: [], new: [keystroke] }
-      expect receiver.receive(packet) == :accepted
-    }
-  }
-
-  receiver
-}
-
-fn speeches_of(heard: [Heard]) -> List<Speech> { call_of(heard).speeches() }
-
-fn with_changes(heard: [Heard]) -> Text {
-  receiver = call_of(heard)
-  write(receiver.speeches(), receiver.notes())
-}
-
-test "the whole transcript is a simple model's, to the last space" (steps: List<Step>) {
-  set_time_limit(120s)
-
-  // Each start of the call is tried too, since so much depends on what arrived last.
-  for size in 0..=steps.size {
-    for heard in [heard_in(steps[..size]), heard_in(without_early_hang_ups(steps[..size]))] {
-      expect write(speeches_of(heard)) == model.transcript(heard)
-      expect with_changes(heard) == model.transcript(heard, shows_changes: true)
-    }
-  }
-}
-
-// A burst makes several keys in a row, since single ones seldom erase all the way back to an Enter.
-table Burst  | presses: List<Press> {
-  word       | [:letter, :letter]
-  line       | [:letter, :enter]
-  blank_line | [:space, :enter]
-  space      | [:space]
-  erase      | [:backspace]
-  erase_two  | [:backspace, :backspace]
-  correct    | [:backspace, :letter]
-}
-
-fn steps_of(person: Person, delay: Delay, loss: Loss, burst: Burst) -> List<Step> {
-  List.filled_by(burst.presses.size, index => {
-    Step { person, delay, loss: if index == 0 { loss } else { 0 }, press: burst.presses[index] }
-  })
-}
-
-test "it's the model's too when people keep erasing around Enter" (
-  bursts: List<(Person, Delay, Loss, Burst)>,
-) {
-  set_time_limit(120s)
-
-  var steps = List<Step>()
-  for (person, delay, loss, burst) in bursts {
-    steps.append(steps_of(person, delay, loss, burst))
-    heard = heard_in(steps)
-    expect write(speeches_of(heard)) == model.transcript(heard)
-    expect with_changes(heard) == model.transcript(heard, shows_changes: true)
-  }
-}
-
 // This knows nothing of Enters or pauses, so it doesn't share a mistake in the rules for those.
 test "typing that was lost right between two of a speaker's turns is marked in both" (
   bursts: List<(Person, Delay, Loss, Burst)>,
 ) {
   steps = bursts.flat_map(((person, delay, loss, burst)) => steps_of(person, delay, loss, burst))
-  receiver = call_of(heard_in(steps))
+  receiver = received(heard_in(steps))
   speeches = receiver.speeches()
   for notes in [List<Note>(), receiver.notes()] {
     arranged = turns.arrange(speeches, notes.map(note => note.at))
@@ -305,7 +195,7 @@ test "erasing the end of a turn and typing it again changes nothing, whoever spo
   var heard = heard_in(without_early_hang_ups(steps))
   end = heard.flat_map(it => it.keystrokes.map(keystroke => keystroke.at)).max() else 0
   for edit one in heard { end_with(edit one, end, []) }
-  speeches = speeches_of(heard)
+  speeches = received(heard).speeches()
   arranged = turns.arrange(speeches)
 
   for index, speech in speeches {
@@ -327,56 +217,9 @@ test "erasing the end of a turn and typing it again changes nothing, whoever spo
       var corrected = copy heard
       for later in [end + 5000, end + 20_000] {
         end_with(edit corrected[index], later, erasing + retyping)
-        expect write(speeches_of(corrected)) == write(speeches)
+        expect transcribed(corrected) == write(speeches)
       }
     }
-  }
-}
-
-// Someone erases a little and types a little, which makes far more notes than single keys do.
-type FewKeys = Int where 0 <= it <= 4
-type Addition = letter | other_letter | space | enter
-type Additions = List<Addition> where it.size <= 4
-data Edit { person: Person, delay: Delay, loss: Loss, erases: FewKeys, adds: Additions }
-
-// Each person has two letters of their own for each position in their text. So a letter can't pass
-// for another, and yet some text is retyped just as it was.
-fn heard_editing(edits: [Edit]) -> List<Heard> {
-  var heard = Person.all.map(person => Heard { name: person.name, keystrokes: [] }), at = 0
-  var sizes = Person.all.map(_ => 0)
-  for Edit { person, delay, loss, erases, adds } in edits {
-    edit size = sizes[Int(person)]
-    var pressed = List.filled(erases, Key.backspace)
-    size = max(size - erases, 0)
-    for addition in adds {
-      code = 0x4e00 + (size * 3 + Int(person)) * 2 + if addition == :letter { 0 } else { 1 }
-      letter = Char.of(u32(code)) else panic("it's a Han letter")
-      pressed.push(match addition {
-        :letter | :other_letter => :character("{letter}")
-        :space => :character(" ")
-        :enter => :enter
-      })
-
-      size += 1
-    }
-
-    at = (at + delays_ms[delay]).abs()
-    edit keystrokes = heard[Int(person)].keystrokes
-    first = (keystrokes.last()?.number else -1) + 1 + losses[loss]
-    for index, key in pressed {
-      keystrokes.push(Keystroke { number: first + index, at, key })
-      at += 1
-    }
-  }
-
-  heard
-}
-
-test "it's the model's too when people keep changing their words" (edits: List<Edit>) {
-  set_time_limit(120s)
-
-  for heard in [heard_editing(edits), heard_editing(edits.map(it => Edit { ..it, loss: 0 }))] {
-    expect with_changes(heard) == model.transcript(heard, shows_changes: true)
   }
 }
 
@@ -394,7 +237,7 @@ test "every letter that had a reply is in its speaker's turns, or on their Was l
   edits: List<Edit>,
 ) {
   heard = heard_editing(edits)
-  printed = with_changes(heard)
+  printed = transcribed(heard, shows_changes: true)
   for one in heard {
     seen = letters_in_turns(one.name, printed) + quoted_as("Was: ", one.name, printed).join("")
     texts = model.history(one)
@@ -406,7 +249,7 @@ test "every letter that had a reply is in its speaker's turns, or on their Was l
 
 test "a note quotes only what its own speaker's text really said" (edits: List<Edit>) {
   heard = heard_editing(edits)
-  printed = with_changes(heard)
+  printed = transcribed(heard, shows_changes: true)
   for one in heard {
     texts = model.history(one).map(text => text.join(""))
     for line in quoted_as("Was: ", one.name, printed) + quoted_as("Now: ", one.name, printed) {
@@ -420,7 +263,7 @@ test "notes leave the turns' words alone, and with none the transcript is the sa
 ) {
   for size in 0..=edits.size {
     heard = heard_editing(edits[..size])
-    (plain, noted) = (write(speeches_of(heard)), with_changes(heard))
+    (plain, noted) = (transcribed(heard), transcribed(heard, shows_changes: true))
     expect heard.all(it => letters_in_turns(it.name, noted) == letters_in_turns(it.name, plain))
     if not noted.contains("changed this") { expect noted == plain }
   }
@@ -428,7 +271,7 @@ test "notes leave the turns' words alone, and with none the transcript is the sa
 
 // Without notes, and with them.
 fn as_it_stood(heard: [Heard], second: Int) -> (Text, Text) {
-  var receiver = call_of(heard)
+  var receiver = received(heard)
   receiver.hang_up_at(second * 1000 + 999)
   (write(receiver.speeches()), write(receiver.speeches(), receiver.notes()))
 }
@@ -480,6 +323,7 @@ test "what's pressed after the time makes no difference, and nor does just when"
 test "ending a call at its last keystroke changes nothing" (steps: List<Step>) {
   for heard in [heard_in(steps), heard_in(without_early_hang_ups(steps))] {
     end = heard.flat_map(it => it.keystrokes.map(keystroke => keystroke.at)).max() else 0
-    expect as_it_stood(heard, end / 1000) == (write(speeches_of(heard)), with_changes(heard))
+    expect as_it_stood(heard, end / 1000)
+      == (transcribed(heard), transcribed(heard, shows_changes: true))
   }
 }
