@@ -19,3 +19,23 @@ test "a time that's later than any key can be is fine" {
   written = each("2501999792:59:00", "2501999793:00:00", "{"9".repeat(40)}:59:59")
   expect parse(written) == Until { written, last: (1 << 53) - 1 }
 }
+
+test "any heading's time can be given to --until, and takes just the rest of that second" (
+  drawn: Millis,
+) {
+  for at in [drawn, drawn % 3_600_000, drawn % 360_000_000] {
+    given = Until.read(transcript.heading_time(at)) else panic("a heading's time is refused")
+    expect given.last == min(at - at % 1000 + 999, (1 << 53) - 1)
+  }
+}
+
+// It tries every text of up to seven characters, from the few that matter.
+test "--until takes no other spelling of a time" {
+  var texts: List<Text> = [""]
+  for _ in 0..7 {
+    texts = texts.flat_map(text => ["0", "5", "6", ":"].map(next => "{text}{next}"))
+    for text in texts {
+      if Until.read(text) is some(given) { expect transcript.heading_time(given.last) == text }
+    }
+  }
+}

@@ -1,6 +1,12 @@
 // Which turn holds what's typed after erasing (rules 8 and 15 in NOTES.md).
 import server/scenarios { CommandResult }
+import /src/keys { Key, Keystroke, Millis }
 import /src/main { encoded, run_decode, transcript_of, with_tool }
+import /src/model { Heard }
+import /src/screen { Piece }
+import /src/transcript
+import /src/turns { Turn }
+import ./helpers/drawn_calls { Step, heard_in, received, transcribed, without_early_hang_ups }
 import ./helpers/network { with_outage }
 import ./helpers/printout { missing }
 
@@ -56,6 +62,63 @@ test "what's typed after erasing is a new turn, if it corrects no turn that's le
     expect transcript_of(encoded(["{start}", `2-3 Edith: When?\n`, "{reply}"]))
       == "Ann (0:00)\n  Hi\n\nEdith (0:02)\n  When?\n\nAnn (0:04)\n  4\n"
   })
+}
+
+// Presses these keys all at once, and only then hangs up.
+fn end_with(edit heard: Heard, at: Millis, pressed: [Key]) {
+  if heard.keystrokes.last()?.key == :hang_up { _ = heard.keystrokes.pop() }
+  for key in pressed + [Key.hang_up] {
+    number = (heard.keystrokes.last()?.number else -1) + 1
+    heard.keystrokes.push(Keystroke { number, at, key })
+  }
+}
+
+// A space after a mark can begin a turn, but erasing it corrects nothing. So it only stays in its
+// turn if nobody had come in by the time of the first thing to read that's erased with it.
+fn loses_its_place(pieces: [Piece], position: Int, later_turns: [Turn]) -> Bool {
+  Piece { symbol, pause, .. } = pieces[position]
+  word = pieces[position..].first_where(piece => not screen.is_blank(piece.symbol))
+  screen.is_blank(symbol)
+    and pieces[position - 1].symbol is :mark(_)
+    and (pause.ms >= 3000 or pause.is_answered)
+    and later_turns.any(turn => if word is some(it) { turn.at <= it.first_at } else { true })
+}
+
+// But for that, this knows nothing of pauses, so it doesn't share a mistake in the rules for them.
+test "erasing the end of a turn and typing it again changes nothing, whoever spoke in between" (
+  steps: List<Step>,
+) {
+  set_time_limit(120s)
+
+  var heard = heard_in(without_early_hang_ups(steps))
+  end = heard.flat_map(it => it.keystrokes.map(keystroke => keystroke.at)).max() else 0
+  for edit one in heard { end_with(edit one, end, []) }
+  speeches = received(heard).speeches()
+  arranged = turns.arrange(speeches)
+
+  for index, speech in speeches {
+    last = arranged.find_last_where(it => it.speaker == speech.speaker) else continue
+    var erasing = List<Key>(), retyping = List<Key>()
+
+    // The turn's first character is left, and so are its marks and its finished lines.
+    for symbol in reverse arranged[last].symbols[1..] {
+      :character(character) = symbol else break
+      erasing.push(:backspace)
+      retyping.insert(0, :character(character))
+
+      // A whole line that follows Enter isn't a correction.
+      position = speech.pieces.size - erasing.size
+      if model.is_whole_line(heard[index], position) { continue }
+      if loses_its_place(speech.pieces, position, arranged[last + 1..]) { continue }
+
+      // A correction can be corrected too.
+      var corrected = copy heard
+      for later in [end + 5000, end + 20_000] {
+        end_with(edit corrected[index], later, erasing + retyping)
+        expect transcribed(corrected) == transcript.write(speeches)
+      }
+    }
+  }
 }
 
 // What follows Enter is no correction.

@@ -1,7 +1,11 @@
 // Lost packets are repaired from their copies, and typing that's truly lost has a mark (rules 1 to
 // 6 and 14 in NOTES.md).
 import server/scenarios { CommandResult }
+import /src/changes { Note }
 import /src/main { encoded, run_decode, spelled_call, spelled_transcript, transcript_of, with_tool }
+import /src/transcript
+import /src/turns
+import ./helpers/drawn_calls as drawn { Burst, Loss, heard_in, received, steps_of }
 import ./helpers/letters { Delay, Person, Press, delays_ms, letter_for, typing_line }
 import ./helpers/network { Fate, deliver, with_outage, without_key }
 import ./helpers/printout { lines_under, missing, without_layout }
@@ -181,4 +185,27 @@ test "a mark is repeated straight after the last turn's text, and only if someon
 
     expect run_decode(without_key(sent, "x")) == CommandResult { stdout }
   })
+}
+
+// This knows nothing of Enters or pauses, so it doesn't share a mistake in the rules for those.
+test "typing that was lost right between two of a speaker's turns is marked in both" (
+  bursts: List<(drawn.Person, drawn.Delay, Loss, Burst)>,
+) {
+  steps = bursts.flat_map(((person, delay, loss, burst)) => steps_of(person, delay, loss, burst))
+  receiver = received(heard_in(steps))
+  speeches = receiver.speeches()
+  for notes in [List<Note>(), receiver.notes()] {
+    arranged = turns.arrange(speeches, notes.map(note => note.at))
+    blocks = transcript.write(speeches, notes).split_text("\n\n").list()
+    for speech in speeches {
+      own = arranged.filter(turn => turn.speaker == speech.speaker)
+      printed = blocks.filter(block => block.starts_with("{speech.speaker} ("))
+      for i in 1..own.size {
+        if own[i - 1].symbols.last() is some(:mark(_)) or own[i].symbols[0] is :mark(_) {
+          expect printed[i - 1].ends_with("[text lost]")
+          expect printed[i].lines()[1].starts_with("  [text lost]")
+        }
+      }
+    }
+  }
 }

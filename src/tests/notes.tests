@@ -1,7 +1,10 @@
 // The notes that `decode --changes` adds (rules 10 to 12 in NOTES.md).
 import server/scenarios { CommandResult, run_command, write_file }
 import /src/main { encoded, run_decode, transcript_of, with_tool }
+import /src/model
+import ./helpers/drawn_calls { Edit, heard_editing, transcribed }
 import ./helpers/network { without_key }
+import ./helpers/printout { lines_under }
 
 const monday_to_friday: List<Text> = [
   `0-3 Ann: Come on Monday?\n`,
@@ -222,4 +225,50 @@ test "damage is reported the same with --changes, and a key after a hang-up is n
     expect decoded.exit_code != 0
     expect decoded == run_decode(call + ["{damage}"])
   })
+}
+
+fn quoted_as(label: Str, name: Str, printed: Str) -> List<Text> {
+  lines_under("{name} changed", printed).filter_map(line => "{try line.strip_prefix(label)}")
+}
+
+// Spacing and a mark's repeats depend on where the turns are cut.
+fn letters_in_turns(name: Str, printed: Str) -> Text {
+  lines_under("{name} (", printed).join("").replace("[text lost]", "").replace(" ", "")
+}
+
+// These three know nothing of where quotes start or end, so they don't share a mistake in that.
+test "every letter that had a reply is in its speaker's turns, or on their Was lines" (
+  edits: List<Edit>,
+) {
+  heard = heard_editing(edits)
+  printed = transcribed(heard, shows_changes: true)
+  for one in heard {
+    seen = letters_in_turns(one.name, printed) + quoted_as("Was: ", one.name, printed).join("")
+    texts = model.history(one)
+    for reply in model.replies_to(one, heard) {
+      expect texts[reply].all(it => it.is_blank() or it == "[text lost]" or seen.contains(it))
+    }
+  }
+}
+
+test "a note quotes only what its own speaker's text really said" (edits: List<Edit>) {
+  heard = heard_editing(edits)
+  printed = transcribed(heard, shows_changes: true)
+  for one in heard {
+    texts = model.history(one).map(text => text.join(""))
+    for line in quoted_as("Was: ", one.name, printed) + quoted_as("Now: ", one.name, printed) {
+      expect line == "[nothing]" or texts.any(text => text.contains(line))
+    }
+  }
+}
+
+test "notes leave the turns' words alone, and with none the transcript is the same" (
+  edits: List<Edit>,
+) {
+  for size in 0..=edits.size {
+    heard = heard_editing(edits[..size])
+    (plain, noted) = (transcribed(heard), transcribed(heard, shows_changes: true))
+    expect heard.all(it => letters_in_turns(it.name, noted) == letters_in_turns(it.name, plain))
+    if not noted.contains("changed this") { expect noted == plain }
+  }
 }

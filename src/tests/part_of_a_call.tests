@@ -1,6 +1,12 @@
 // What `decode --until` prints (rule 13 in NOTES.md). src/until.tests has how its time is read.
 import server/scenarios { CommandResult, run_command, write_file }
+import /src/keys { Keystroke }
 import /src/main { encoded, run_decode, transcript_of, with_tool }
+import /src/model { Heard }
+import /src/transcript
+import ./helpers/drawn_calls {
+  Edit, Press, Step, heard_editing, heard_in, received, transcribed, without_early_hang_ups,
+}
 import ./helpers/network { without_key }
 
 test "--until leaves out the talk that came after the time" with scenarios {
@@ -146,4 +152,63 @@ test "a time that no heading shows is refused, and encode refuses --until" with 
     expect misplaced == CommandResult { exit_code: 2, stderr: misplaced.stderr }
     expect misplaced.stderr.contains("--until")
   })
+}
+
+// Without notes, and with them.
+fn as_it_stood(heard: [Heard], second: Int) -> (Text, Text) {
+  var receiver = received(heard)
+  receiver.hang_up_at(second * 1000 + 999)
+  (transcript.write(receiver.speeches()), transcript.write(receiver.speeches(), receiver.notes()))
+}
+
+// The second of one of the keystrokes, and the one before it.
+fn seconds_around(heard: [Heard], choice: u16) -> List<Int> {
+  seconds = heard.flat_map(it => it.keystrokes.map(keystroke => keystroke.at / 1000)) + [0]
+  second = seconds[Int(choice) % seconds.size]
+  [second, max(second - 1, 0)]
+}
+
+test "a call that's ended early is the model's too" (
+  steps: List<Step>,
+  edits: List<Edit>,
+  choice: u16,
+) {
+  set_time_limit(120s)
+
+  for heard in [heard_in(steps), heard_in(without_early_hang_ups(steps)), heard_editing(edits)] {
+    for second in seconds_around(heard, choice) {
+      part = model.until(heard, second)
+      expect as_it_stood(heard, second)
+        == (model.transcript(part), model.transcript(part, shows_changes: true))
+    }
+  }
+}
+
+// These two know nothing of where a speaker's typing is cut, so they don't share a mistake in that.
+test "what's pressed after the time makes no difference, and nor does just when" (
+  edits: List<Edit>,
+  choice: u16,
+  press: Press,
+) {
+  heard = heard_editing(edits)
+  for second in seconds_around(heard, choice) {
+    var other = copy heard
+    for edit one in other {
+      for edit keystroke in one.keystrokes {
+        if keystroke.at / 1000 > second {
+          keystroke = Keystroke { ..keystroke, at: (second + 1) * 1000, key: press.key }
+        }
+      }
+    }
+
+    expect as_it_stood(other, second) == as_it_stood(heard, second)
+  }
+}
+
+test "ending a call at its last keystroke changes nothing" (steps: List<Step>) {
+  for heard in [heard_in(steps), heard_in(without_early_hang_ups(steps))] {
+    end = heard.flat_map(it => it.keystrokes.map(keystroke => keystroke.at)).max() else 0
+    expect as_it_stood(heard, end / 1000)
+      == (transcribed(heard), transcribed(heard, shows_changes: true))
+  }
 }
