@@ -1,30 +1,7 @@
-import ./keys { Key, Keystroke }
-import ./screen { Gap }
+import ./keys { Keystroke }
+import ./screen { events_of }
 
-// In a script, < is a backspace, / is Enter, # is a gap, $ is a hang-up and | is a reply. It has a
-// column for each second.
-fn events_of(script: Str) -> List<Event> {
-  var events = List<Event>()
-  for number, c in script.char_list() {
-    at = number * 1000
-    key: Key = match c {
-      '|' => continue
-      '#' => {
-        events.push(:gap(Gap { first: number, end: number + 1 }, at))
-        continue
-      }
-      '<' => :backspace
-      '/' => :enter
-      '$' => :hang_up
-      else => :character("{c}")
-    }
-
-    events.push(:keystroke(Keystroke { number, at, key }))
-  }
-
-  events
-}
-
+// Someone else replies at each | in the script.
 fn notes_in(script: Str) -> List<Note> {
   columns = script.char_list()
   find("Ann", events_of(script), (start, end) => columns[start / 1000..end / 1000].has('|'))

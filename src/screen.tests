@@ -1,14 +1,22 @@
-// In a script, < is a backspace, / is Enter and ? is a gap. Keys are pressed a second apart.
-fn events_of(script: Str) -> List<Event> {
+// A script has a column for each second, in which < is a backspace, / is Enter, # is a gap, $ is a
+// hang-up, and | is a second when the speaker presses nothing.
+pub fn events_of(script: Str) -> List<Event> {
   var events = List<Event>()
   for number, c in script.char_list() {
     at = number * 1000
-    events.push(match c {
-      '?' => :gap(Gap { first: number, end: number + 1 }, at)
-      '<' => :keystroke(Keystroke { number, at, key: :backspace })
-      '/' => :keystroke(Keystroke { number, at, key: :enter })
-      else => :keystroke(Keystroke { number, at, key: :character("{c}") })
-    })
+    key: Key = match c {
+      '|' => continue
+      '#' => {
+        events.push(:gap(Gap { first: number, end: number + 1 }, at))
+        continue
+      }
+      '<' => :backspace
+      '/' => :enter
+      '$' => :hang_up
+      else => :character("{c}")
+    }
+
+    events.push(:keystroke(Keystroke { number, at, key }))
   }
 
   events
@@ -20,7 +28,7 @@ fn shown(script: Str) -> Text {
     match piece.symbol {
       :character(character) => text.add(character)
       :line_break => text.add("/")
-      :mark(_) => text.add("?")
+      :mark(_) => text.add("#")
     }
   }
 
@@ -39,9 +47,9 @@ test "a backspace with nothing to erase does nothing" {
 }
 
 test "a backspace stops at a mark" {
-  expect shown("ab?cd<<<<<e") == "ab?e"
-  expect shown("?<") == "?"
-  expect shown("a?<?<") == "a??"
+  expect shown("ab#cd<<<<<e") == "ab#e"
+  expect shown("#<") == "#"
+  expect shown("a#<#<") == "a##"
 }
 
 test "a correction takes over the pause of what it replaces" {
@@ -67,7 +75,7 @@ table Press | written: Str {
   wide      | "\u{3000}"
   enter     | "/"
   backspace | "<"
-  gap       | "?"
+  gap       | "#"
 }
 
 test "a correction only ever takes the time of something to read" (presses: List<Press>) {
@@ -80,7 +88,5 @@ test "a correction only ever takes the time of something to read" (presses: List
 }
 
 test "a hang-up doesn't begin or end a pause" {
-  var events = events_of("a_b")
-  events[1] = :keystroke(Keystroke { number: 1, at: 1000, key: :hang_up })
-  expect replay(events, (_, _) => false).map(piece => piece.pause.ms) == [0, 2000]
+  expect replay(events_of("a$b"), (_, _) => false).map(piece => piece.pause.ms) == [0, 2000]
 }
