@@ -27,6 +27,15 @@ test "two lost packets in a row are repaired, and three leave a mark" with scena
   })
 }
 
+test "a lost ending has a mark, and so has a speaker of whom nothing arrived" with scenarios {
+  with_tool(() => {
+    call = encoded(["2-5 Ann: Takx", "6 Ben: x"], copies: 0)
+    expect transcript_of(without_key(call, "x"))
+      == "Ben (0:00)\n  [text lost]\n\nAnn (0:02)\n  Tak[text lost]\n"
+        + missing("Ann: everything after 0:04\n  Ben: everything")
+  })
+}
+
 test "late and repeated packets change nothing" with scenarios {
   with_tool(() => {
     lines = spelled_call()
@@ -39,6 +48,17 @@ test "one speaker's backspaces leave the other's words alone" with scenarios {
   with_tool(() => {
     call = encoded(["0 Ann: Hi", "1 Ben: Hello", `2 Ann: \b\b\b\b\bBye`])
     expect transcript_of(call) == "Ben (0:01)\n  Hello\n\nAnn (0:02)\n  Bye\n"
+  })
+}
+
+test "spare backspaces don't reach a turn that came in between" with scenarios {
+  with_tool(() => {
+    call = encoded(
+      ["0-0.5 Ann: Hi", "1-2 Edith: Hello", `4-4.5 Ann: \b\b\b\b\b\b`, "5-5.5 Ann: Bye"],
+      copies: 0,
+    )
+
+    expect transcript_of(call) == "Edith (0:01)\n  Hello\n\nAnn (0:05)\n  Bye\n"
   })
 }
 
@@ -184,6 +204,19 @@ test "a mark is repeated straight after the last turn's text, and only if someon
       """
 
     expect run_decode(without_key(sent, "x")) == CommandResult { stdout }
+  })
+}
+
+test "retyping a space after a mark can make a turn that shows only the mark" with scenarios {
+  with_tool(() => {
+    call = encoded(
+      ["4-6 Edith: Yesx", `9.5 Edith: \s`, `11-13 Ann: Any pain?\n`, `17-18 Edith: \b\s`],
+      copies: 0,
+    )
+
+    expect transcript_of(without_key(call, "x"))
+      == "Edith (0:04)\n  Yes[text lost]\n\nAnn (0:11)\n  Any pain?\n\n"
+        + "Edith (0:18)\n  [text lost]\n{missing("Edith: 1 keystroke")}"
   })
 }
 

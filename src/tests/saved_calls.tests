@@ -17,6 +17,15 @@ test "a saved call still opens if a name in it begins with a dash, or has a colo
   })
 }
 
+test "a saved call's name with a dash, and its name with a colon, are separate speakers"
+    with scenarios {
+  with_tool(() => {
+    call = encoded(["1-1.5 One: Hi", "5-5.5 Two: ok"], copies: 0)
+      .map(line => line.replace("One", "– 4 Ann").replace("Two", "Ann:Note"))
+    expect transcript_of(call) == "– 4 Ann (0:01)\n  Hi\n\nAnn:Note (0:05)\n  ok\n"
+  })
+}
+
 test "a call's last line needs no line break" with scenarios {
   with_tool(() => {
     // These end with the header, with the only copy of a letter, and with the last packet.
@@ -107,6 +116,20 @@ test "a later line that only looks like a header is a damaged packet" with scena
     expect decoded
       == CommandResult { exit_code: 1, stdout: spelled_transcript, stderr: decoded.stderr }
     expect decoded.stderr.starts_with("livetext: line 12: a damaged packet")
+  })
+}
+
+test "the first copy of a keystroke stands, even against two that agree" with scenarios {
+  with_tool(() => {
+    var call = encoded(["0 Ann: 2"])
+    call[1] = call[1].replace(`"2"`, `"7"`)
+    stderr = """
+      livetext: line 3: a keystroke differs from its earlier copy, which was kept
+      livetext: line 4: a keystroke differs from its earlier copy, which was kept
+
+      """
+
+    expect run_decode(call) == CommandResult { exit_code: 1, stdout: "Ann (0:00)\n  7\n", stderr }
   })
 }
 

@@ -51,6 +51,26 @@ test "the turns are the same when packets are repaired and out of order" with sc
   })
 }
 
+test "a pause that isn't answered takes 3 seconds between words, and 10 inside one" with scenarios {
+  with_tool(() => {
+    call = encoded(
+      [
+        `0-1 Edith: My\s`,
+        "2 Ann: ?",
+        "4-5 Edith: car",
+        "14.999-15.5 Edith: di",
+        "17 Ann: !",
+        "25.5-26 Edith: gan",
+      ],
+      copies: 0,
+    )
+
+    expect transcript_of(call)
+      == "Edith (0:00)\n  My\n\nAnn (0:02)\n  ?\n\nEdith (0:04)\n  cardi\n\n"
+        + "Ann (0:17)\n  !\n\nEdith (0:25)\n  gan\n"
+  })
+}
+
 test "a reply less than a second from either end of a pause doesn't cut it" with scenarios {
   with_tool(() => {
     expect transcript_of(encoded([

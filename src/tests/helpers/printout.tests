@@ -1,6 +1,6 @@
 // Takes a printed transcript apart, and spells out the parts that many tests expect.
 
-// The end of a transcript in which one speaker's typing was lost.
+// The end of a transcript in which typing was lost.
 pub fn missing(what: Str) -> Text {
   "\n[text lost] shows where typing never arrived. Corrections may have been lost\n"
     + "with it, so the words just before it may be wrong. What's missing:\n  {what}\n"
