@@ -59,7 +59,7 @@ pub fn Call.receive(edit self, packet: Packet) -> Receipt {
 }
 
 // Leaves the call as it stood at `last`, as though everyone had hung up then. It forgets what came
-// later, so damage has to be reported first.
+// later, even damage.
 pub fn Call.hang_up_at(edit self, last: Millis) {
   claim @inboxes.keys() == (old @inboxes).keys()
   claim every speaker, after in @inboxes { is_cut_at(after, (old @inboxes)[speaker], last) }
