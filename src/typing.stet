@@ -9,7 +9,7 @@ pub table Problem   | message: LogLine {
   bad_form          | "expected a time, a name and keys, as in `1.5 Ann: Hello`"
   bad_time          | "expected seconds with up to three decimals, as in `1.5` or `1.5-4`"
   bad_name          | "a name can't be empty, or have control characters or spaces around it"
-  spaced_range      | "a name can't begin with -, and a range has no spaces, as in `1-4`"
+  dash_begins_name  | "a name can't begin with -, and a range has no spaces, as in `1-4`"
   colon_in_name     | "a name can't contain a colon, and is followed by a colon and a space"
   bad_escape        | "a backslash has to be followed by b, n, s or another backslash"
   control_character | "control characters can't be typed (write \\b for Backspace, \\n for Enter)"
@@ -31,7 +31,7 @@ pub fn Reader.add_line(edit self, bytes: [u8]) {
   speaker = Name.of(name) else fail Problem.bad_name
 
   // These aren't part of Name's rule, since saved calls with such names still have to open.
-  if begins_with_dash(speaker) { fail Problem.spaced_range }
+  if begins_with_dash(speaker) { fail Problem.dash_begins_name }
   if speaker.has(':') { fail Problem.colon_in_name }
   pressed = parse_keys(text)
 
