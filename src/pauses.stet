@@ -1,10 +1,27 @@
-// Tells whether other speakers typed in a pause, which runs from one of a speaker's keys to their
-// next. An answer lets a turn come in. A reply takes less, and makes later erasing a change.
+// All the limits on a pause, which runs from one of a speaker's keys to their next: how long it has
+// to be, and what other speakers have to type in it.
 import ./keys { Millis }
 
+// After a long pause, the speaker may have begun something new. So it both lets a turn come in
+// between words, and stops earlier erasing from making what follows a correction.
+const long_pause_ms = 3000
+
+// Slow typists hunt for keys, so it takes more than a long pause to cut a word.
+const pause_inside_word_ms = 10_000
+
+// An answered pause does all that those two do, however short it is.
 const fewest_keys_in_answer = 2
 const quiet_around_answer_ms = 1000
+
+// A reply takes less than an answer. It only makes later erasing a change, for `--changes`.
 const shortest_reply_ms = 2000
+
+// How long a speaker was idle, and whether others answered in the meantime.
+pub data Pause { ms: Int = 0, is_answered: Bool = false }
+
+pub fn Pause.is_long(self) -> Bool { @is_answered or @ms >= long_pause_ms }
+
+pub fn Pause.can_cut_word(self) -> Bool { @is_answered or @ms >= pause_inside_word_ms }
 
 // When some keys were pressed. It's sorted, so that a long call needn't be read for each pause.
 pub type Timeline { pub readonly times: List<Millis> }

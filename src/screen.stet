@@ -1,9 +1,7 @@
 // Applies one speaker's keystrokes, to give the text that they left standing.
 import unicode
 import ./keys { Character, Key, Keystroke, Millis }
-
-// After a pause this long, or an answered one, earlier erasing makes nothing a correction.
-const long_pause_ms = 3000
+import ./pauses { Pause }
 
 // Keystrokes of which no copy arrived: those from the number `first` up to, but not including,
 // `end`. If `end` is none, it's all the rest of the speaker's typing.
@@ -13,9 +11,6 @@ pub data Gap { first: Int, end: Int? }
 pub type Event = keystroke(Keystroke) | gap(Gap, at: Millis)
 
 pub type Symbol = character(Character) | line_break | mark(Gap)
-
-// How long a speaker was idle, and whether others answered in the meantime.
-pub data Pause { ms: Int = 0, is_answered: Bool = false }
 
 // `pause` is what came before the speaker typed at this place in the text. If the piece begins a
 // correction, `first_at` is when the text that it replaces was typed, and otherwise it's `at`.
@@ -64,7 +59,7 @@ pub fn replay(events: [Event], is_answered: fn(Millis, Millis) -> Bool) -> List<
 
         pause.ms = max(pause.ms, waited.ms)
         if waited.is_answered { pause.is_answered = true }
-        if waited.is_answered or waited.ms >= long_pause_ms { erased_at = none }
+        if waited.is_long() { erased_at = none }
 
         match key {
           :character(character) => {

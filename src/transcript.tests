@@ -1,4 +1,4 @@
-import ./screen { Pause }
+import ./pauses { Pause }
 
 fn typed(at: Millis, text: Str) -> List<Piece> {
   text.char_list().map(c => {

@@ -11,11 +11,6 @@ import ./keys { Millis, Name }
 import ./pauses { Timeline }
 import ./screen { Piece, Symbol, is_blank }
 
-// Slow typists hunt for keys, so if nobody answers, it takes a longer pause to cut a word than to
-// cut between two.
-const pause_between_words_ms = 3000
-const pause_inside_word_ms = 10_000
-
 // All that one speaker left standing.
 pub data Speech { speaker: Name, pieces: List<Piece> }
 
@@ -254,9 +249,8 @@ fn passages(speech: Speech, listed: Size) -> List<Turn> {
 fn is_break(previous: Symbol, next: Piece) -> Bool {
   claim result == can_come_in(previous, next)
 
-  if previous is :line_break or next.begins_line or next.pause.is_answered { return true }
-  is_in_word = not is_blank(next.symbol) and not ends_word(previous)
-  next.pause.ms >= if is_in_word { pause_inside_word_ms } else { pause_between_words_ms }
+  if previous is :line_break or next.begins_line or next.pause.can_cut_word() { return true }
+  next.pause.is_long() and (is_blank(next.symbol) or ends_word(previous))
 }
 
 fn ends_word(symbol: Symbol) -> Bool {

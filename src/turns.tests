@@ -1,4 +1,5 @@
-import ./screen { Gap, Pause }
+import ./pauses { Pause }
+import ./screen { Gap }
 
 // A script has a column for each second, in which _ is no key, / is Enter and # is a mark.
 fn speech(speaker: Name, script: Str) -> Speech {
