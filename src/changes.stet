@@ -105,10 +105,13 @@ fn apply(edit text: List<Symbol>, stretch: [Event]) -> Erasure {
       :keystroke(keystroke) => match keystroke.key {
         :character(character) => text.push(:character(character))
         :enter => text.push(:line_break)
-        :backspace => if erase_last(edit text) is some(symbol) and text.size < kept {
-          kept = text.size
-          erased.push(symbol)
-          at = at else keystroke.at
+        :backspace => if text.last() is some(last) and screen.is_erasable(last) {
+          symbol = text.remove(text.size - 1)
+          if text.size < kept {
+            kept = text.size
+            erased.push(symbol)
+            at = at else keystroke.at
+          }
         }
         :hang_up => {}
       }
@@ -117,10 +120,6 @@ fn apply(edit text: List<Symbol>, stretch: [Event]) -> Erasure {
 
   erased.reverse()
   Erasure { kept, erased, at }
-}
-
-fn erase_last(edit text: List<Symbol>) -> Symbol? {
-  if text.last() is some(:mark(_)) { none } else { text.pop() }
 }
 
 // The beginning of the last line that was kept, or `place` if that's further along.

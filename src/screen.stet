@@ -83,7 +83,8 @@ pub fn replay(events: [Event], is_answered: fn(Millis, Millis) -> Bool) -> List<
           // A correction takes over the pause and the first time of what it replaces, and so stays
           // in the same turn. Erasing a blank corrects nothing, and an Enter's place only goes with
           // something to read that's before it.
-          :backspace => if erase_last(edit pieces) is some(erased) {
+          :backspace => if pieces.last() is some(last) and is_erasable(last.symbol) {
+            erased = pieces.remove(pieces.size - 1)
             pause = erased.pause
             if not is_blank(erased.symbol) {
               erased_at = erased.first_at
@@ -99,10 +100,8 @@ pub fn replay(events: [Event], is_answered: fn(Millis, Millis) -> Bool) -> List<
   pieces
 }
 
-// Returns the piece that was erased. A backspace stops at a mark, since it was aimed at lost text.
-fn erase_last(edit pieces: List<Piece>) -> Piece? {
-  if (try pieces.last()).symbol is :mark(_) { none } else { pieces.pop() }
-}
+// A backspace stops at a mark, since it was aimed at lost text.
+pub fn is_erasable(symbol: Symbol) -> Bool { symbol is not :mark(_) }
 
 pub fn is_blank(symbol: Symbol) -> Bool {
   // The claims about turns let blanks be dropped, so a mark must never be one.
