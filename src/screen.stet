@@ -13,7 +13,7 @@ pub type Event = keystroke(Keystroke) | gap(Gap, at: Millis)
 pub type Symbol = character(Character) | line_break | mark(Gap)
 
 // `pause` is what came before the speaker typed at this place in the text. If the piece begins a
-// correction, `first_at` is when the text that it replaces was typed, and otherwise it's `at`.
+// correction, `first_at` is when the text that it replaces was first typed. Otherwise it's `at`.
 pub data Piece {
   symbol: Symbol,
   at: Millis,
@@ -30,74 +30,125 @@ pub fn replay(events: [Event], is_answered: fn(Millis, Millis) -> Bool) -> List<
   claim result.map(piece => piece.symbol) == left_standing(events)
   claim result == replayed(events, is_answered).pieces
 
-  var pieces = List<Piece>(), last_key_at: Millis? = none, pause = Pause {}
-  var erased_at: Millis? = none  // When the text that's being corrected was typed.
-  var is_new_line = false  // Enter was pressed after the last thing to read that's still standing.
+  var state = Screen {}
   for index, event in events {
-    invariant pieces.map(piece => piece.symbol) == left_standing(events[..index])
-    invariant pieces == replayed(events[..index], is_answered).pieces
-    invariant pause == replayed(events[..index], is_answered).pause
-    invariant erased_at == replayed(events[..index], is_answered).erased_at
-    invariant is_new_line == replayed(events[..index], is_answered).is_new_line
-    invariant last_key_at == last_key_time(events[..index])
+    invariant state.pieces.map(piece => piece.symbol) == left_standing(events[..index])
+    invariant state.progress() == replayed(events[..index], is_answered)
+    invariant state.timer.last_key_at == last_key_time(events[..index])
 
     match event {
-      :gap(gap, at) => {
-        begins_line = is_new_line
-        pieces.push(Piece { symbol: :mark(gap), at, first_at: at, pause: Pause {}, begins_line })
-        is_new_line = false
-      }
-      :keystroke(Keystroke { at, key, .. }) => {
-        var waited = Pause {}
-        if key.is_pressed() {
-          if last_key_at is some(start) {
-            waited = Pause { ms: at - start, is_answered: is_answered(start, at) }
-          }
-
-          last_key_at = at
-        }
-
-        pause.ms = max(pause.ms, waited.ms)
-        if waited.is_answered { pause.is_answered = true }
-        if waited.is_long() { erased_at = none }
-
-        match key {
-          :character(character) => {
-            symbol = Symbol.character(character)
-            begins_line = is_new_line and not is_blank(symbol)
-            if begins_line { erased_at = none }
-            first_at = min(erased_at else at, at)
-            pieces.push(Piece { symbol, at, first_at, pause, begins_line })
-            pause = Pause {}
-            if not is_blank(symbol) {
-              erased_at = none
-              is_new_line = false
-            }
-          }
-          :enter => {
-            pieces.push(Piece { symbol: :line_break, at, first_at: at, pause })
-            pause = Pause {}
-            erased_at = none
-            is_new_line = true
-          }
-          // A correction takes over the pause and the first time of what it replaces, and so stays
-          // in the same turn. Erasing a blank corrects nothing, and an Enter's place only goes with
-          // something to read that's before it.
-          :backspace => if pieces.last() is some(last) and is_erasable(last.symbol) {
-            erased = pieces.remove(pieces.size - 1)
-            pause = erased.pause
-            if not is_blank(erased.symbol) {
-              erased_at = erased.first_at
-              is_new_line = erased.begins_line
-            }
-          }
-          :hang_up => {}
-        }
-      }
+      :gap(gap, at) => state.add_mark(gap, at)
+      :keystroke(keystroke) => state.press(keystroke, is_answered)
     }
   }
 
-  pieces
+  state.pieces
+}
+
+// The text so far, and what decides the next piece's `pause`, `first_at` and `begins_line`.
+type Screen {
+  pieces: List<Piece> = [],
+  timer: PauseTimer = PauseTimer {},
+  correction: Correction = Correction {},
+  enter_place: EnterPlace = EnterPlace {},
+}
+
+fn Screen.press(edit self, keystroke: Keystroke, is_answered: fn(Millis, Millis) -> Bool) {
+  waited = @timer.measure(keystroke, is_answered)
+  @correction.wait(waited)
+  match keystroke.key {
+    :character(character) => @add(:character(character), keystroke.at)
+    :enter => @add(:line_break, keystroke.at)
+    :backspace => @erase()
+    :hang_up => {}
+  }
+}
+
+fn Screen.add(edit self, take symbol: Symbol, at: Millis) {
+  begins_line = @enter_place.add(symbol)
+  first_at = @correction.add(symbol, at, begins_line)
+  @pieces.push(Piece { symbol, at, first_at, pause: @timer.take_pause(), begins_line })
+}
+
+// Nobody pressed a mark, so it leaves any pause or correction to the next key.
+fn Screen.add_mark(edit self, gap: Gap, at: Millis) {
+  begins_line = @enter_place.add(:mark(gap))
+  @pieces.push(Piece { symbol: :mark(gap), at, first_at: at, pause: Pause {}, begins_line })
+}
+
+fn Screen.erase(edit self) {
+  if @pieces.last() is some(last) and is_erasable(last.symbol) {
+    erased = @pieces.remove(@pieces.size - 1)
+    @timer.erase(erased)
+    @correction.erase(erased)
+    @enter_place.erase(erased)
+  }
+}
+
+// Measures pauses. `longest` is the longest at the end of the text, and is answered if any was.
+type PauseTimer { last_key_at: Millis? = none, longest: Pause = Pause {} }
+
+// Returns the pause that this keystroke ends. A hang-up ends none, and nor does the first key.
+fn PauseTimer.measure(
+  edit self,
+  keystroke: Keystroke,
+  is_answered: fn(Millis, Millis) -> Bool,
+) -> Pause {
+  var waited = Pause {}
+  if keystroke.key.is_pressed() {
+    if @last_key_at is some(start) {
+      waited = Pause { ms: keystroke.at - start, is_answered: is_answered(start, keystroke.at) }
+    }
+
+    @last_key_at = keystroke.at
+  }
+
+  @longest.ms = max(@longest.ms, waited.ms)
+  if waited.is_answered { @longest.is_answered = true }
+  waited
+}
+
+fn PauseTimer.take_pause(edit self) -> Pause { replace(edit @longest, Pause {}) }
+
+// What's typed next takes over the pause of what it replaces, and so can stay in the same turn.
+fn PauseTimer.erase(edit self, erased: Piece) { @longest = erased.pause }
+
+// Decides what's a correction. While there's one to make, `first_at` is that of the erased text.
+type Correction { first_at: Millis? = none }
+
+fn Correction.wait(edit self, pause: Pause) {
+  if pause.is_long() { @first_at = none }
+}
+
+// Returns the `first_at` of a symbol that's typed at `at`. Enter, or the start of a line, corrects
+// nothing. Spaces can lead up to a correction, which is made by the first thing to read.
+fn Correction.add(edit self, symbol: Symbol, at: Millis, begins_line: Bool) -> Millis {
+  if symbol is :line_break or begins_line { @first_at = none }
+  first_at = @first_at else return at
+  if not is_blank(symbol) { @first_at = none }
+  min(first_at, at)
+}
+
+// Erasing a blank leaves nothing to correct.
+fn Correction.erase(edit self, erased: Piece) {
+  if not is_blank(erased.symbol) { @first_at = erased.first_at }
+}
+
+// Keeps Enter's place. It's open if Enter was pressed after the last thing to read that's still
+// standing, even if that Enter was then erased.
+type EnterPlace { is_open: Bool = false }
+
+// Returns whether the symbol begins a line.
+fn EnterPlace.add(edit self, symbol: Symbol) -> Bool {
+  if symbol is :line_break { @is_open = true }
+  begins_line = @is_open and not is_blank(symbol)
+  if begins_line { @is_open = false }
+  begins_line
+}
+
+// Erasing the start of a line opens its place again, and erasing anything earlier to read ends it.
+fn EnterPlace.erase(edit self, erased: Piece) {
+  if not is_blank(erased.symbol) { @is_open = erased.begins_line }
 }
 
 // A backspace stops at a mark, since it was aimed at lost text.
@@ -139,12 +190,27 @@ spec fn after_event(text: [Symbol], event: Event) -> [Symbol] {
 }
 
 // The text so far, and what the next piece will take over, unless a longer pause comes first.
-pub spec data Progress { pieces: List<Piece>, pause: Pause, erased_at: Millis?, is_new_line: Bool }
+// `erased_first_at` is when the text that it would correct was first typed.
+pub spec data Progress {
+  pieces: List<Piece>,
+  pause: Pause,
+  erased_first_at: Millis?,
+  is_new_line: Bool,
+}
 
-// The same text with its times. Each piece has that of its key, and the pause before it.
+spec fn Screen.progress(self) -> Progress {
+  Progress {
+    pieces: @pieces,
+    pause: @timer.longest,
+    erased_first_at: @correction.first_at,
+    is_new_line: @enter_place.is_open,
+  }
+}
+
+// The text that's left standing, with each piece's time and the pause before it.
 pub spec fn replayed(events: [Event], is_answered: fn(Millis, Millis) -> Bool) -> Progress {
   event = events.last()
-    else return Progress { pieces: [], pause: Pause {}, erased_at: none, is_new_line: false }
+    else return Progress { pieces: [], pause: Pause {}, erased_first_at: none, is_new_line: false }
   earlier = events[..events.size - 1]
   was = replayed(earlier, is_answered)
   match event {
@@ -168,32 +234,32 @@ spec fn after_key(was: Progress, key: Key, at: Millis, waited: Pause) -> Progres
     is_answered: was.pause.is_answered or waited.is_answered,
   }
 
-  erased_at = if waited.is_answered or waited.ms >= 3000 { none } else { was.erased_at }
+  erased_first_at = if waited.is_answered or waited.ms >= 3000 { none } else { was.erased_first_at }
   match key {
     :character(character) => {
       symbol = Symbol.character(character)
       begins_line = was.is_new_line and not is_blank(symbol)
-      first_at = if begins_line { at } else { min(erased_at else at, at) }
+      first_at = if begins_line { at } else { min(erased_first_at else at, at) }
       Progress {
         pieces: pieces + [Piece { symbol, at, first_at, pause, begins_line }],
         pause: Pause {},
-        erased_at: if is_blank(symbol) { erased_at } else { none },
+        erased_first_at: if is_blank(symbol) { erased_first_at } else { none },
         is_new_line: was.is_new_line and is_blank(symbol),
       }
     }
     :enter => Progress {
       pieces: pieces + [Piece { symbol: :line_break, at, first_at: at, pause }],
       pause: Pause {},
-      erased_at: none,
+      erased_first_at: none,
       is_new_line: true,
     }
     :backspace if pieces.last() is some(erased) and erased.symbol is not :mark(_) => Progress {
       pieces: pieces[..pieces.size - 1],
       pause: erased.pause,
-      erased_at: if is_blank(erased.symbol) { erased_at } else { erased.first_at },
+      erased_first_at: if is_blank(erased.symbol) { erased_first_at } else { erased.first_at },
       is_new_line: if is_blank(erased.symbol) { was.is_new_line } else { erased.begins_line },
     }
-    :backspace | :hang_up => Progress { ..was, pause, erased_at }
+    :backspace | :hang_up => Progress { ..was, pause, erased_first_at }
   }
 }
 

@@ -69,7 +69,7 @@ proof fn replayed_as_typed(inbox: Inbox, events: [screen.Event], others: [Millis
 
   spec progress = screen.replayed(events, (start, end) => pauses.is_answer(others, start, end))
   claim progress.pieces.size == events.size and not progress.pause.is_answered
-  claim progress.erased_at is none
+  claim progress.erased_first_at is none
   claim mirrors(progress.pieces, inbox, others)
 
   if events.size > 0 { replayed_as_typed(inbox, events[..events.size - 1], others) }
@@ -188,7 +188,7 @@ proof fn old_erasing_is_forgotten(
 
   spec progress = screen.replayed(events, (start, end) => pauses.is_answer(others, start, end))
   spec kept = untouched(events, resumed)
-  claim if progress.erased_at is some(at) { at >= earliest }
+  claim if progress.erased_first_at is some(at) { at >= earliest }
   claim every position, piece in progress.pieces {
     if position >= kept { piece.first_at >= earliest }
   }
