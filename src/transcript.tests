@@ -63,7 +63,7 @@ test "a turn repeats a mark that's just before it or just after it" {
     speaker: "Ann",
     rank: 0,
     at: 0,
-    due: 0,
+    first_at: 0,
     position: 0,
     follows_mark: true,
     precedes_mark: false,

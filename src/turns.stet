@@ -16,10 +16,10 @@ pub data Speech { speaker: Name, pieces: List<Piece> }
 
 pub data Turn {
   speaker: Name,
-  rank: Size,  // Where the speaker is listed, which settles ties.
+  rank: Size,  // The speaker's place in the header, which settles ties.
   at: Millis,
-  due: Millis,  // If it begins with a correction, when the erased text began. Otherwise it's `at`.
-  position: Size,  // Where it begins in the speaker's text, which the proofs order it by.
+  first_at: Millis,  // When it first began, before any correction. Otherwise it's `at`.
+  position: Size,    // Where it begins in the speaker's text, which the proofs order it by.
 
   // Whether the speaker's text has a mark just before this turn, or just after it. Lost text has no
   // time, so it may belong to the turn on either side.
@@ -64,7 +64,7 @@ fn all_passages(speeches: [Speech]) -> List<Turn> {
   proved require has_each_speaker_once(speeches)
   claim is_in_own_order(result)
   claim every speech in speeches { said_by(result, speech.speaker) == readable(speech.pieces) }
-  claim are_passages(result, speeches) and is_in_listed_order(result, speeches)
+  claim are_passages(result, speeches) and is_in_rank_order(result, speeches)
 
   var all = List<Turn>()
   for index, speech in speeches {
@@ -73,13 +73,13 @@ fn all_passages(speeches: [Speech]) -> List<Turn> {
       said_by(all, done.speaker) == readable(done.pieces)
     }
 
-    invariant every passage in all { rank(speeches, passage.speaker) < index }
-    invariant are_passages(all, speeches) and is_in_listed_order(all, speeches)
+    invariant every passage in all { rank_of(speeches, passage.speaker) < index }
+    invariant are_passages(all, speeches) and is_in_rank_order(all, speeches)
 
     own = passages(speech, index)
     prove every passage in all { passage.speaker != speech.speaker }
 
-    prove rank(speeches, speech.speaker) == index
+    prove rank_of(speeches, speech.speaker) == index
     prove every speaker: Name {
       turns_by(all + own, speaker)
         == if speaker == speech.speaker { own } else { turns_by(all, speaker) }
@@ -95,9 +95,9 @@ fn all_passages(speeches: [Speech]) -> List<Turn> {
 
 fn in_time_order(take all: List<Turn>, speeches: ProofOnly<[Speech]>) -> List<Turn> {
   proved require is_in_own_order(all)
-  proved require are_passages(all, speeches) and is_in_listed_order(all, speeches)
+  proved require are_passages(all, speeches) and is_in_rank_order(all, speeches)
   claim are_passages(result, speeches)
-  claim is_in_time_order(result, speeches)
+  claim are_passages_in_time_order(result, speeches)
   claim every speaker: Name { turns_by(result, speaker) == turns_by(old all, speaker) }
 
   // The sort has to be stable, since a speaker can begin two passages at the same time.
@@ -111,12 +111,12 @@ fn in_time_order(take all: List<Turn>, speeches: ProofOnly<[Speech]>) -> List<Tu
 
 fn join(ordered: [Turn], notes: [Millis], speeches: ProofOnly<[Speech]>) -> List<Turn> {
   proved require are_passages(ordered, speeches)
-  proved require is_in_time_order(ordered, speeches)
+  proved require are_passages_in_time_order(ordered, speeches)
   claim every turn in result { is_excerpt(turn, pieces_of(speeches, turn.speaker)) }
   claim every i in 1..result.size { comes_next(result[i - 1], result[i], speeches, notes) }
   claim every turn in result { makes_way_for_notes(turn, speeches, notes) }
   claim every speaker: Name { said_by(result, speaker) == said_by(ordered, speaker) }
-  claim every turn in result { turn.rank == rank(speeches, turn.speaker) }
+  claim every turn in result { turn.rank == rank_of(speeches, turn.speaker) }
   claim is_only_cut_by_others(result, notes) and own_turns_touch(result)
 
   timeline = Timeline(notes)
@@ -129,8 +129,8 @@ fn join(ordered: [Turn], notes: [Millis], speeches: ProofOnly<[Speech]>) -> List
     invariant every turn in turns { is_excerpt(turn, pieces_of(speeches, turn.speaker)) }
     invariant every i in 1..turns.size { comes_next(turns[i - 1], turns[i], speeches, notes) }
     invariant every turn in turns { makes_way_for_notes(turn, speeches, notes) }
-    invariant every turn in turns { turn.rank == rank(speeches, turn.speaker) }
-    invariant is_in_order(turns) and is_only_cut_by_others(turns, notes)
+    invariant every turn in turns { turn.rank == rank_of(speeches, turn.speaker) }
+    invariant are_turns_in_time_order(turns) and is_only_cut_by_others(turns, notes)
     invariant has_latest(latest, turns)
     invariant own_turns_touch(turns)
     invariant every speaker: Name {
@@ -149,7 +149,7 @@ fn join(ordered: [Turn], notes: [Millis], speeches: ProofOnly<[Speech]>) -> List
     proof follows_own(ordered, index)
     if latest.get(passage.speaker) is some(own)
         and not (turns.get(own + 1) is some(next) and has_come_in(next, passage))
-        and not has_note_between(timeline, turns[own].at, passage.due) {
+        and not has_note_between(timeline, turns[own].at, passage.first_at) {
       spec before = turns
       turns[own].symbols.extend(passage.symbols)
       turns[own].precedes_mark = passage.precedes_mark
@@ -171,22 +171,22 @@ fn join(ordered: [Turn], notes: [Millis], speeches: ProofOnly<[Speech]>) -> List
   turns
 }
 
-// Whether another speaker's turn had begun by the time that this passage was due.
+// Whether another speaker's turn had begun by this passage's `first_at`.
 fn has_come_in(other: Turn, passage: Turn) -> Bool {
-  other.at < passage.due or (other.at == passage.due and other.rank < passage.rank)
+  other.at < passage.first_at or (other.at == passage.first_at and other.rank < passage.rank)
 }
 
-// A note loses a tie, both with the turn that began at `start` and with the passage that's `due`.
-fn has_note_between(timeline: Timeline, start: Millis, due: Millis) -> Bool {
+// A note loses a tie, both with the turn that began at `start` and with a passage at `first_at`.
+fn has_note_between(timeline: Timeline, start: Millis, first_at: Millis) -> Bool {
   claim every notes: [Millis] {
-    if is_permutation(timeline.times, notes) { result == has_note(notes, start, due) }
+    if is_permutation(timeline.times, notes) { result == has_note(notes, start, first_at) }
   }
 
-  start < due and timeline.count(start, due - 1) > 0
+  start < first_at and timeline.count(start, first_at - 1) > 0
 }
 
-fn passages(speech: Speech, listed: Size) -> List<Turn> {
-  claim every passage in result { passage.speaker == speech.speaker and passage.rank == listed }
+fn passages(speech: Speech, rank: Size) -> List<Turn> {
+  claim every passage in result { passage.speaker == speech.speaker and passage.rank == rank }
   claim is_in_own_order(result)
   claim result.flat_map(passage => passage.symbols) == readable(speech.pieces)
   claim is_gapless(result) and every passage in result { is_passage(passage, speech.pieces) }
@@ -195,7 +195,7 @@ fn passages(speech: Speech, listed: Size) -> List<Turn> {
   for index, piece in speech.pieces {
     invariant every passage in cut {
       passage.speaker == speech.speaker
-        and passage.rank == listed
+        and passage.rank == rank
         and passage.at <= at
         and passage.position < index
     }
@@ -208,7 +208,7 @@ fn passages(speech: Speech, listed: Size) -> List<Turn> {
     }
 
     invariant is_gapless(cut) and every passage in cut { is_passage(passage, speech.pieces) }
-    invariant at == began(speech.pieces, index - 1)
+    invariant at == passage_at(speech.pieces, index - 1)
     invariant may_cut
       == (index == 0
         or (is_open(speech.pieces, index - 1) and not begins_passage(speech.pieces, index - 1)))
@@ -221,13 +221,13 @@ fn passages(speech: Speech, listed: Size) -> List<Turn> {
     // Stray spaces and Enters wait for something to read, or they'd make a turn that looks empty.
     if may_cut and (follows_mark or not is_blank(piece.symbol)) {
       // Even if a sender's clock went back, its words stay in order.
-      due = max(at, piece.first_at)
+      first_at = max(at, piece.first_at)
       at = max(at, piece.at)
       cut.push(Turn {
         speaker: speech.speaker,
-        rank: listed,
+        rank,
         at,
-        due,
+        first_at,
         position: index,
         follows_mark,
         precedes_mark: false,
@@ -294,33 +294,37 @@ pub spec fn begins_passage(pieces: [Piece], i: Int) -> Bool {
 }
 
 // When the passage that holds this piece began. It's never earlier than the passage before.
-spec fn began(pieces: [Piece], i: Int) -> Int {
+spec fn passage_at(pieces: [Piece], i: Int) -> Int {
   decreases i + 1
-
-  piece = pieces.get(i) else return 0
-  if begins_passage(pieces, i) { max(began(pieces, i - 1), piece.at) } else { began(pieces, i - 1) }
-}
-
-// When that passage first began, before any correction.
-spec fn first_began(pieces: [Piece], i: Int) -> Int {
-  decreases i + 1
-  claim result <= began(pieces, i)
 
   piece = pieces.get(i) else return 0
   if begins_passage(pieces, i) {
-    max(began(pieces, i - 1), piece.first_at)
+    max(passage_at(pieces, i - 1), piece.at)
   } else {
-    first_began(pieces, i - 1)
+    passage_at(pieces, i - 1)
   }
 }
 
-// Where a speaker is listed. Anyone else comes after them all, and has no pieces.
-spec fn rank(speeches: [Speech], speaker: Name) -> Int {
+// When that passage first began, before any correction.
+spec fn passage_first_at(pieces: [Piece], i: Int) -> Int {
+  decreases i + 1
+  claim result <= passage_at(pieces, i)
+
+  piece = pieces.get(i) else return 0
+  if begins_passage(pieces, i) {
+    max(passage_at(pieces, i - 1), piece.first_at)
+  } else {
+    passage_first_at(pieces, i - 1)
+  }
+}
+
+// A speaker's place in the header. Anyone else comes after them all, and has no pieces.
+spec fn rank_of(speeches: [Speech], speaker: Name) -> Int {
   speeches.find_where(speech => speech.speaker == speaker) else speeches.size
 }
 
 pub spec fn pieces_of(speeches: [Speech], speaker: Name) -> [Piece] {
-  if speeches.get(rank(speeches, speaker)) is some(speech) { speech.pieces } else { [] }
+  if speeches.get(rank_of(speeches, speaker)) is some(speech) { speech.pieces } else { [] }
 }
 
 spec fn end_of(turn: Turn) -> Int { turn.position + turn.symbols.size }
@@ -330,24 +334,28 @@ spec fn is_excerpt(turn: Turn, pieces: [Piece]) -> Bool {
   turn.position < end_of(turn) <= pieces.size
     and (every i, symbol in turn.symbols { symbol == pieces[turn.position + i].symbol })
     and begins_passage(pieces, turn.position)
-    and turn.at == began(pieces, turn.position)
-    and turn.due == first_began(pieces, turn.position)
+    and turn.at == passage_at(pieces, turn.position)
+    and turn.first_at == passage_first_at(pieces, turn.position)
     and turn.follows_mark == is_after_mark(pieces, turn.position)
     and turn.precedes_mark == (pieces.get(end_of(turn))?.symbol is some(:mark(_)))
 }
 
 // Even the last passage of the earlier turn first began before the later turn, so no turn runs past
-// a place where another was due.
+// a place where another should come in.
 spec fn comes_next(earlier: Turn, later: Turn, speeches: [Speech], notes: [Millis]) -> Bool {
-  last_due = first_began(pieces_of(speeches, earlier.speaker), end_of(earlier) - 1)
-  (earlier.speaker != later.speaker or has_note(notes, earlier.at, later.due))
+  last_first_at = passage_first_at(pieces_of(speeches, earlier.speaker), end_of(earlier) - 1)
+  (earlier.speaker != later.speaker or has_note(notes, earlier.at, later.first_at))
     and is_before(earlier.at, earlier.rank, later.at, later.rank)
-    and is_before(last_due, earlier.rank, later.at, later.rank)
+    and is_before(last_first_at, earlier.rank, later.at, later.rank)
 }
 
-// Nor does a turn run past a place where a note was due.
+// Nor does a turn run past a place where a note should come in.
 spec fn makes_way_for_notes(turn: Turn, speeches: [Speech], notes: [Millis]) -> Bool {
-  not has_note(notes, turn.at, first_began(pieces_of(speeches, turn.speaker), end_of(turn) - 1))
+  not has_note(
+    notes,
+    turn.at,
+    passage_first_at(pieces_of(speeches, turn.speaker), end_of(turn) - 1),
+  )
 }
 
 spec fn has_note(notes: [Millis], from: Int, before: Int) -> Bool {
@@ -358,8 +366,8 @@ spec fn is_only_cut_by_others(turns: [Turn], notes: [Millis]) -> Bool {
   every j in 0..turns.size {
     every i in 0..j {
       turns[i].speaker != turns[j].speaker
-        or is_before(turns[i + 1].at, turns[i + 1].rank, turns[j].due, turns[j].rank)
-        or has_note(notes, turns[i].at, turns[j].due)
+        or is_before(turns[i + 1].at, turns[i + 1].rank, turns[j].first_at, turns[j].rank)
+        or has_note(notes, turns[i].at, turns[j].first_at)
     }
   }
 }
@@ -377,9 +385,9 @@ spec fn share_marks(earlier: Turn, later: Turn) -> Bool {
     and later.follows_mark == (earlier.symbols.last() is some(:mark(_)))
 }
 
-// A tie goes to the speaker who is listed first.
-spec fn is_before(at: Int, listed: Int, other_at: Int, other_listed: Int) -> Bool {
-  at < other_at or (at == other_at and listed < other_listed)
+// A tie goes to the lower rank.
+spec fn is_before(at: Int, rank: Int, other_at: Int, other_rank: Int) -> Bool {
+  at < other_at or (at == other_at and rank < other_rank)
 }
 
 spec fn turns_by(turns: [Turn], speaker: Name) -> [Turn] {

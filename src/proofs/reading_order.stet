@@ -45,13 +45,13 @@ pub proof fn printed_as_typed(
   earlier = turns[i].position + a
   later = turns[j].position + b
   order_carries(turns, speeches, notes, i, j)
-  began_once(first, end_of(turns[i]) - 1)
-  began_ascends(first, earlier, end_of(turns[i]) - 1)
-  began_ascends(second, turns[j].position, later)
+  uncorrected_times_agree(first, end_of(turns[i]) - 1)
+  passage_at_ascends(first, earlier, end_of(turns[i]) - 1)
+  passage_at_ascends(second, turns[j].position, later)
   if turns[i].speaker == turns[j].speaker {
-    if later < earlier { began_ascends(first, later, earlier) }
+    if later < earlier { passage_at_ascends(first, later, earlier) }
   } else {
-    began_is_past(second, later)
+    passage_at_is_past(second, later)
     begins_after_other(first, second, earlier, later)
   }
 }
@@ -72,7 +72,7 @@ pub proof fn line_starts_in_order(speeches: [Speech], notes: [Millis], i: Size, 
   claim pieces[start].at <= turns[j].at
 
   order_carries(turns, speeches, notes, i, j)
-  first_began_ascends(pieces, start, end_of(turns[i]) - 1)
+  passage_first_at_ascends(pieces, start, end_of(turns[i]) - 1)
 }
 
 // The same goes for any piece that begins a passage, with the time of what it corrects.
@@ -97,7 +97,7 @@ pub proof fn passages_start_in_order(
   claim pieces[start].first_at <= turns[j].at
 
   order_carries(turns, speeches, notes, i, j)
-  first_began_ascends(pieces, start, end_of(turns[i]) - 1)
+  passage_first_at_ascends(pieces, start, end_of(turns[i]) - 1)
 }
 
 // What holds of two turns in a row holds of any two, except that they may have the same speaker.
@@ -105,45 +105,45 @@ proof fn order_carries(turns: [Turn], speeches: [Speech], notes: [Millis], i: Si
   require every k in 1..turns.size { comes_next(turns[k - 1], turns[k], speeches, notes) }
   require i < j < turns.size
 
-  spec last_due = first_began(pieces_of(speeches, turns[i].speaker), end_of(turns[i]) - 1)
-  claim is_before(last_due, turns[i].rank, turns[j].at, turns[j].rank)
+  spec last_first_at = passage_first_at(pieces_of(speeches, turns[i].speaker), end_of(turns[i]) - 1)
+  claim is_before(last_first_at, turns[i].rank, turns[j].at, turns[j].rank)
 
   if j > i + 1 { order_carries(turns, speeches, notes, i, j - 1) }
 }
 
-proof fn began_once(pieces: [Piece], i: Size) {
+proof fn uncorrected_times_agree(pieces: [Piece], i: Size) {
   require is_uncorrected(pieces)
-  claim first_began(pieces, i) == began(pieces, i)
+  claim passage_first_at(pieces, i) == passage_at(pieces, i)
 
-  if i > 0 { began_once(pieces, i - 1) }
+  if i > 0 { uncorrected_times_agree(pieces, i - 1) }
 }
 
-proof fn began_ascends(pieces: [Piece], i: Size, j: Size) {
+proof fn passage_at_ascends(pieces: [Piece], i: Size, j: Size) {
   require i <= j < pieces.size
-  claim began(pieces, i) <= began(pieces, j)
+  claim passage_at(pieces, i) <= passage_at(pieces, j)
 
-  if j > i { began_ascends(pieces, i, j - 1) }
+  if j > i { passage_at_ascends(pieces, i, j - 1) }
 }
 
-proof fn first_began_ascends(pieces: [Piece], i: Size, j: Size) {
+proof fn passage_first_at_ascends(pieces: [Piece], i: Size, j: Size) {
   require i <= j < pieces.size
-  claim first_began(pieces, i) <= first_began(pieces, j)
+  claim passage_first_at(pieces, i) <= passage_first_at(pieces, j)
 
-  if j > i { first_began_ascends(pieces, i, j - 1) }
+  if j > i { passage_first_at_ascends(pieces, i, j - 1) }
 }
 
-proof fn began_is_past(pieces: [Piece], i: Size) {
+proof fn passage_at_is_past(pieces: [Piece], i: Size) {
   require never_goes_back(pieces), i < pieces.size
-  claim began(pieces, i) <= pieces[i].at
+  claim passage_at(pieces, i) <= pieces[i].at
 
-  if i > 0 { began_is_past(pieces, i - 1) }
+  if i > 0 { passage_at_is_past(pieces, i - 1) }
 }
 
 // After someone else has typed, the next thing to read begins a new passage.
 proof fn begins_after_other(pieces: [Piece], other: [Piece], i: Size, k: Size) {
   require is_orderly(pieces, other), i < pieces.size, k < other.size
   claim if other[k].at < pieces[i].at {
-    other[k].at < began(pieces, i) or (is_open(pieces, i) and not shows_something(pieces, i))
+    other[k].at < passage_at(pieces, i) or (is_open(pieces, i) and not shows_something(pieces, i))
   }
 
   if i > 0 { begins_after_other(pieces, other, i - 1, k) }

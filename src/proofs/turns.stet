@@ -33,8 +33,8 @@ proof fn own_turns_ascend(turns: [Turn], speaker: Name) {
 
 spec fn is_passage(turn: Turn, pieces: [Piece]) -> Bool {
   is_excerpt(turn, pieces)
-    and began(pieces, end_of(turn) - 1) == turn.at
-    and first_began(pieces, end_of(turn) - 1) == turn.due
+    and passage_at(pieces, end_of(turn) - 1) == turn.at
+    and passage_first_at(pieces, end_of(turn) - 1) == turn.first_at
 }
 
 spec fn is_gapless(turns: [Turn]) -> Bool {
@@ -52,27 +52,27 @@ spec fn own_turns_touch(turns: [Turn]) -> Bool {
 spec fn are_passages(turns: [Turn], speeches: [Speech]) -> Bool {
   (every turn in turns {
     is_passage(turn, pieces_of(speeches, turn.speaker))
-      and turn.rank == rank(speeches, turn.speaker)
+      and turn.rank == rank_of(speeches, turn.speaker)
   }) and every speaker: Name { is_gapless(turns_by(turns, speaker)) }
 }
 
-spec fn is_in_listed_order(turns: [Turn], speeches: [Speech]) -> Bool {
+spec fn is_in_rank_order(turns: [Turn], speeches: [Speech]) -> Bool {
   every j in 0..turns.size {
     every i in 0..j {
-      rank(speeches, turns[i].speaker) <= rank(speeches, turns[j].speaker)
+      rank_of(speeches, turns[i].speaker) <= rank_of(speeches, turns[j].speaker)
     }
   }
 }
 
-spec fn is_in_time_order(turns: [Turn], speeches: [Speech]) -> Bool {
+spec fn are_passages_in_time_order(turns: [Turn], speeches: [Speech]) -> Bool {
   every i in 1..turns.size {
     a = turns[i - 1]
     b = turns[i]
-    a.at < b.at or (a.at == b.at and rank(speeches, a.speaker) <= rank(speeches, b.speaker))
+    a.at < b.at or (a.at == b.at and rank_of(speeches, a.speaker) <= rank_of(speeches, b.speaker))
   }
 }
 
-spec fn is_in_order(turns: [Turn]) -> Bool {
+spec fn are_turns_in_time_order(turns: [Turn]) -> Bool {
   every j in 0..turns.size {
     every i in 0..j {
       not is_before(turns[j].at, turns[j].rank, turns[i].at, turns[i].rank)
