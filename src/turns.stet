@@ -14,12 +14,24 @@ import ./screen { Piece, Symbol, is_blank }
 // All that one speaker left standing.
 pub data Speech { speaker: Name, pieces: List<Piece> }
 
+// A speaker's pieces from `position` up to `end`, inside which nobody else can come in.
+data Passage {
+  rank: Size,        // The speaker's place in the header, which settles ties.
+  at: Millis,        // When it began.
+  first_at: Millis,  // When it first began, before any correction.
+  position: Size,
+  end: Size,
+}
+
+// One or more of a speaker's passages in a row, which are printed under one heading.
 pub data Turn {
   speaker: Name,
-  rank: Size,  // The speaker's place in the header, which settles ties.
+
+  // These four are those of its first passage.
+  rank: Size,
   at: Millis,
-  first_at: Millis,  // When it first began, before any correction. Otherwise it's `at`.
-  position: Size,    // Where it begins in the speaker's text, which the proofs order it by.
+  first_at: Millis,
+  position: Size,
 
   // Whether the speaker's text has a mark just before this turn, or just after it. Lost text has no
   // time, so it may belong to the turn on either side.
@@ -57,34 +69,32 @@ pub fn arrange(speeches: [Speech], notes: [Millis] = []) -> List<Turn> {
   }
 
   ordered = in_time_order(all_passages(speeches), proof_only(speeches))
-  join(ordered, notes, proof_only(speeches))
+  join(ordered, speeches, notes)
 }
 
-fn all_passages(speeches: [Speech]) -> List<Turn> {
-  proved require has_each_speaker_once(speeches)
+fn all_passages(speeches: [Speech]) -> List<Passage> {
   claim is_in_own_order(result)
-  claim every speech in speeches { said_by(result, speech.speaker) == readable(speech.pieces) }
-  claim are_passages(result, speeches) and is_in_rank_order(result, speeches)
+  claim every rank, speech in speeches {
+    text_in(passages_by(result, rank), speech.pieces) == readable(speech.pieces)
+  }
 
-  var all = List<Turn>()
-  for index, speech in speeches {
+  claim are_passages(result, speeches) and is_in_rank_order(result)
+
+  var all = List<Passage>()
+  for rank, speech in speeches {
     invariant is_in_own_order(all)
-    invariant every done in speeches[..index] {
-      said_by(all, done.speaker) == readable(done.pieces)
+    invariant every done in 0..rank {
+      text_in(passages_by(all, done), speeches[done].pieces) == readable(speeches[done].pieces)
     }
 
-    invariant every passage in all { rank_of(speeches, passage.speaker) < index }
-    invariant are_passages(all, speeches) and is_in_rank_order(all, speeches)
+    invariant every passage in all { passage.rank < rank }
+    invariant are_passages(all, speeches) and is_in_rank_order(all)
 
-    own = passages(speech, index)
-    prove every passage in all { passage.speaker != speech.speaker }
-
-    prove rank_of(speeches, speech.speaker) == index
-    prove every speaker: Name {
-      turns_by(all + own, speaker)
-        == if speaker == speech.speaker { own } else { turns_by(all, speaker) }
+    own = passages(speech.pieces, rank)
+    prove every other: Int {
+      passages_by(all + own, other) == if other == rank { own } else { passages_by(all, other) }
     } by {
-      cases speaker == speech.speaker
+      cases other == rank
     }
 
     all.append(own)
@@ -93,51 +103,49 @@ fn all_passages(speeches: [Speech]) -> List<Turn> {
   all
 }
 
-fn in_time_order(take all: List<Turn>, speeches: ProofOnly<[Speech]>) -> List<Turn> {
+fn in_time_order(take all: List<Passage>, speeches: ProofOnly<[Speech]>) -> List<Passage> {
   proved require is_in_own_order(all)
-  proved require are_passages(all, speeches) and is_in_rank_order(all, speeches)
+  proved require are_passages(all, speeches) and is_in_rank_order(all)
   claim are_passages(result, speeches)
-  claim are_passages_in_time_order(result, speeches)
-  claim every speaker: Name { turns_by(result, speaker) == turns_by(old all, speaker) }
+  claim are_passages_in_time_order(result)
+  claim every rank: Int { passages_by(result, rank) == passages_by(old all, rank) }
 
   // The sort has to be stable, since a speaker can begin two passages at the same time.
   all.sort_by(passage => passage.at)
-  prove every speaker: Name { turns_by(all, speaker) == turns_by(old all, speaker) } by {
-    own_order_is_unique(all, old all, speaker)
+  prove every rank: Int { passages_by(all, rank) == passages_by(old all, rank) } by {
+    own_order_is_unique(all, old all, rank)
   }
 
   all
 }
 
-fn join(ordered: [Turn], notes: [Millis], speeches: ProofOnly<[Speech]>) -> List<Turn> {
-  proved require are_passages(ordered, speeches)
-  proved require are_passages_in_time_order(ordered, speeches)
+// Each passage carries on its speaker's latest turn, or begins a new one if anything has come in.
+fn join(ordered: [Passage], speeches: [Speech], notes: [Millis]) -> List<Turn> {
+  proved require has_each_speaker_once(speeches)
+  proved require are_passages(ordered, speeches) and are_passages_in_time_order(ordered)
   claim every turn in result { is_excerpt(turn, pieces_of(speeches, turn.speaker)) }
   claim every i in 1..result.size { comes_next(result[i - 1], result[i], speeches, notes) }
   claim every turn in result { makes_way_for_notes(turn, speeches, notes) }
-  claim every speaker: Name { said_by(result, speaker) == said_by(ordered, speaker) }
-  claim every turn in result { turn.rank == rank_of(speeches, turn.speaker) }
+  claim holds_text_of(result, ordered, speeches)
+  claim every turn in result { has_own_rank(turn, speeches) }
   claim is_only_cut_by_others(result, notes) and own_turns_touch(result)
 
   timeline = Timeline(notes)
   var turns = List<Turn>(), latest = Map<Name, Size>()
   for index, passage in ordered {
-    invariant every speaker: Name {
-      said_by(turns, speaker) == said_by(ordered[..index], speaker)
-    }
-
+    invariant holds_text_of(turns, ordered[..index], speeches)
     invariant every turn in turns { is_excerpt(turn, pieces_of(speeches, turn.speaker)) }
     invariant every i in 1..turns.size { comes_next(turns[i - 1], turns[i], speeches, notes) }
     invariant every turn in turns { makes_way_for_notes(turn, speeches, notes) }
-    invariant every turn in turns { turn.rank == rank_of(speeches, turn.speaker) }
+    invariant every turn in turns { has_own_rank(turn, speeches) }
     invariant are_turns_in_time_order(turns) and is_only_cut_by_others(turns, notes)
     invariant has_latest(latest, turns)
     invariant own_turns_touch(turns)
-    invariant every speaker: Name {
-      match latest.get(speaker) {
-        some(own) => turns_by(ordered[..index], speaker).last() is some(last)
-          and end_of(last) == end_of(turns[own])
-        none => turns_by(ordered[..index], speaker).size == 0
+    invariant every rank, speech in speeches {
+      match latest.get(speech.speaker) {
+        some(own) => passages_by(ordered[..index], rank).last() is some(last)
+          and last.end == end_of(turns[own])
+        none => passages_by(ordered[..index], rank).size == 0
       }
     }
 
@@ -146,33 +154,69 @@ fn join(ordered: [Turn], notes: [Millis], speeches: ProofOnly<[Speech]>) -> List
         and not is_before(ordered[index - 1].at, ordered[index - 1].rank, turn.at, turn.rank)
     }
 
+    speech = speeches[passage.rank]
     proof follows_own(ordered, index)
-    if latest.get(passage.speaker) is some(own)
+    prove rank_of(speeches, speech.speaker) == passage.rank
+    spec before = turns
+    if latest.get(speech.speaker) is some(own)
         and not (turns.get(own + 1) is some(next) and has_come_in(next, passage))
         and not has_note_between(timeline, turns[own].at, passage.first_at) {
-      spec before = turns
-      turns[own].symbols.extend(passage.symbols)
-      turns[own].precedes_mark = passage.precedes_mark
-      prove every speaker: Name {
-        said_by(turns, speaker) == said_by(before, speaker) + said_by([passage], speaker)
-      } by {
-        last_turn_grows(before, turns, own, passage, speaker)
+      turns[own].extend(passage, speech.pieces)
+      prove has_added(turns, before, speech.speaker, symbols_in(passage, speech.pieces)) by {
+        last_turn_grows(before, turns, own, symbols_in(passage, speech.pieces))
       }
     } else {
-      prove if turns.last() is some(last) { comes_next(last, passage, speeches, notes) } by {
-        cases turns.last()?.speaker == passage.speaker
+      turn = Turn(passage, speech)
+      prove if turns.last() is some(last) { comes_next(last, turn, speeches, notes) } by {
+        cases turns.last()?.speaker == speech.speaker
       }
 
-      latest[passage.speaker] = turns.size
-      turns.push(passage)
+      latest[speech.speaker] = turns.size
+      turns.push(turn)
+      prove has_added(turns, before, speech.speaker, symbols_in(passage, speech.pieces))
     }
+
+    proof text_keeps_up(turns, before, ordered, index, speeches)
   }
 
   turns
 }
 
+fn Turn.new(passage: Passage, speech: Speech) -> Turn {
+  proved require is_passage(passage, speech.pieces)
+  claim result.speaker == speech.speaker and result.rank == passage.rank
+  claim result.at == passage.at and result.first_at == passage.first_at
+  claim result.position == passage.position and end_of(result) == passage.end
+  claim result.symbols == symbols_in(passage, speech.pieces) and is_excerpt(result, speech.pieces)
+
+  Passage { rank, at, first_at, position, end } = passage
+  Turn {
+    speaker: speech.speaker,
+    rank,
+    at,
+    first_at,
+    position,
+    follows_mark: is_mark_at(speech.pieces, position - 1),
+    precedes_mark: is_mark_at(speech.pieces, end),
+    symbols: speech.pieces[position..end].map(piece => piece.symbol),
+  }
+}
+
+fn Turn.extend(edit self, passage: Passage, pieces: [Piece]) {
+  proved require is_excerpt(self, pieces) and is_passage(passage, pieces)
+  proved require passage.position == end_of(self)
+  claim self == Turn { ..old self, symbols: @symbols, precedes_mark: @precedes_mark }
+  claim @symbols == old @symbols + symbols_in(passage, pieces)
+  claim end_of(self) == passage.end and is_excerpt(self, pieces)
+
+  @symbols.append(pieces[passage.position..passage.end].map(piece => piece.symbol))
+  @precedes_mark = is_mark_at(pieces, passage.end)
+}
+
+fn is_mark_at(pieces: [Piece], index: Int) -> Bool { pieces.get(index)?.symbol is some(:mark(_)) }
+
 // Whether another speaker's turn had begun by this passage's `first_at`.
-fn has_come_in(other: Turn, passage: Turn) -> Bool {
+fn has_come_in(other: Turn, passage: Passage) -> Bool {
   other.at < passage.first_at or (other.at == passage.first_at and other.rank < passage.rank)
 }
 
@@ -185,61 +229,44 @@ fn has_note_between(timeline: Timeline, start: Millis, first_at: Millis) -> Bool
   start < first_at and timeline.count(start, first_at - 1) > 0
 }
 
-fn passages(speech: Speech, rank: Size) -> List<Turn> {
-  claim every passage in result { passage.speaker == speech.speaker and passage.rank == rank }
+fn passages(pieces: [Piece], rank: Size) -> List<Passage> {
+  claim every passage in result { passage.rank == rank }
   claim is_in_own_order(result)
-  claim result.flat_map(passage => passage.symbols) == readable(speech.pieces)
-  claim is_gapless(result) and every passage in result { is_passage(passage, speech.pieces) }
+  claim text_in(result, pieces) == readable(pieces)
+  claim is_gapless(result) and every passage in result { is_passage(passage, pieces) }
 
-  var cut = List<Turn>(), may_cut = true, at: Millis = 0
-  for index, piece in speech.pieces {
+  var cut = List<Passage>(), may_cut = true, at: Millis = 0
+  for index, piece in pieces {
     invariant every passage in cut {
-      passage.speaker == speech.speaker
-        and passage.rank == rank
-        and passage.at <= at
-        and passage.position < index
+      passage.rank == rank and passage.at <= at and passage.position < index
     }
 
     invariant is_in_own_order(cut)
-    invariant cut.flat_map(passage => passage.symbols) == readable(speech.pieces[..index])
-    invariant (cut.size == 0) == (readable(speech.pieces[..index]).size == 0)
+    invariant text_in(cut, pieces) == readable(pieces[..index])
+    invariant (cut.size == 0) == (readable(pieces[..index]).size == 0)
     invariant if cut.size == 0 {
-      may_cut and (index == 0 or is_blank(speech.pieces[index - 1].symbol))
+      may_cut and (index == 0 or is_blank(pieces[index - 1].symbol))
     }
 
-    invariant is_gapless(cut) and every passage in cut { is_passage(passage, speech.pieces) }
-    invariant at == passage_at(speech.pieces, index - 1)
+    invariant is_gapless(cut) and every passage in cut { is_passage(passage, pieces) }
+    invariant at == passage_at(pieces, index - 1)
     invariant may_cut
-      == (index == 0
-        or (is_open(speech.pieces, index - 1) and not begins_passage(speech.pieces, index - 1)))
-    invariant if cut.last() is some(last) { end_of(last) == index and last.at == at }
+      == (index == 0 or (is_open(pieces, index - 1) and not begins_passage(pieces, index - 1)))
+    invariant if cut.last() is some(last) { last.end == index and last.at == at }
 
-    previous = speech.pieces.get(index - 1)?.symbol
-    follows_mark = previous is some(:mark(_))
-    if previous is some(symbol) and is_break(symbol, piece) { may_cut = true }
+    if pieces.get(index - 1) is some(previous) and is_break(previous.symbol, piece) {
+      may_cut = true
+    }
 
     // Stray spaces and Enters wait for something to read, or they'd make a turn that looks empty.
-    if may_cut and (follows_mark or not is_blank(piece.symbol)) {
+    if may_cut and (is_mark_at(pieces, index - 1) or not is_blank(piece.symbol)) {
       // Even if a sender's clock went back, its words stay in order.
       first_at = max(at, piece.first_at)
       at = max(at, piece.at)
-      cut.push(Turn {
-        speaker: speech.speaker,
-        rank,
-        at,
-        first_at,
-        position: index,
-        follows_mark,
-        precedes_mark: false,
-        symbols: [],
-      })
-
+      cut.push(Passage { rank, at, first_at, position: index, end: index + 1 })
       may_cut = false
-    }
-
-    if edit cut.last() is some(passage) {
-      passage.symbols.push(piece.symbol)
-      passage.precedes_mark = speech.pieces.get(index + 1)?.symbol is some(:mark(_))
+    } else if edit cut.last() is some(passage) {
+      passage.end = index + 1
     }
   }
 

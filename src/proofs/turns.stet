@@ -1,74 +1,59 @@
+// The terms and lemmas that lead from passages to the claims of `turns.arrange`.
 part of turns
 
-spec fn precedes(a: Turn, b: Turn) -> Bool { a.at <= b.at and a.position < b.position }
+// The passage begins where one can, and all of it has the same times.
+spec fn is_passage(passage: Passage, pieces: [Piece]) -> Bool {
+  passage.position < passage.end <= pieces.size
+    and begins_passage(pieces, passage.position)
+    and passage.at == passage_at(pieces, passage.position)
+    and passage.at == passage_at(pieces, passage.end - 1)
+    and passage.first_at == passage_first_at(pieces, passage.position)
+    and passage.first_at == passage_first_at(pieces, passage.end - 1)
+}
 
-spec fn is_in_own_order(turns: [Turn]) -> Bool {
-  every j in 0..turns.size {
+spec fn are_passages(all: [Passage], speeches: [Speech]) -> Bool {
+  (every passage in all {
+    speeches.get(passage.rank) is some(speech) and is_passage(passage, speech.pieces)
+  }) and every rank: Int { is_gapless(passages_by(all, rank)) }
+}
+
+spec fn is_gapless(own: [Passage]) -> Bool {
+  every i in 1..own.size { own[i].position == own[i - 1].end }
+}
+
+spec fn passages_by(all: [Passage], rank: Int) -> [Passage] {
+  all.filter(passage => passage.rank == rank)
+}
+
+spec fn symbols_in(passage: Passage, pieces: [Piece]) -> [Symbol] {
+  if not (passage.position <= passage.end <= pieces.size) { return [] }
+  pieces[passage.position..passage.end].map(piece => piece.symbol)
+}
+
+spec fn text_in(own: [Passage], pieces: [Piece]) -> [Symbol] {
+  own.flat_map(passage => symbols_in(passage, pieces))
+}
+
+// Each speaker's passages are in the order of their text, and their times never go back.
+spec fn is_in_own_order(all: [Passage]) -> Bool {
+  every j in 0..all.size {
     every i in 0..j {
-      turns[i].speaker != turns[j].speaker or precedes(turns[i], turns[j])
+      all[i].rank != all[j].rank or (all[i].at <= all[j].at and all[i].position < all[j].position)
     }
   }
 }
 
-proof fn own_order_is_unique(one: [Turn], other: [Turn], speaker: Name) {
-  require is_in_own_order(one), is_in_own_order(other), is_permutation(one, other)
-  claim turns_by(one, speaker) == turns_by(other, speaker)
-
-  own_turns_ascend(one, speaker)
-  own_turns_ascend(other, speaker)
-  permutation_filter(one, other, turn => turn.speaker == speaker)
-  same_members_sorted(
-    turns_by(one, speaker),
-    turns_by(other, speaker),
-    (a, b) => a.position < b.position,
-  )
-}
-
-proof fn own_turns_ascend(turns: [Turn], speaker: Name) {
-  require is_in_own_order(turns)
-  claim turns_by(turns, speaker).strictly_sorted((a, b) => a.position < b.position)
-
-  if turns.size > 0 { own_turns_ascend(turns[..turns.size - 1], speaker) }
-}
-
-spec fn is_passage(turn: Turn, pieces: [Piece]) -> Bool {
-  is_excerpt(turn, pieces)
-    and passage_at(pieces, end_of(turn) - 1) == turn.at
-    and passage_first_at(pieces, end_of(turn) - 1) == turn.first_at
-}
-
-spec fn is_gapless(turns: [Turn]) -> Bool {
-  every i in 1..turns.size { turns[i].position == end_of(turns[i - 1]) }
-}
-
-spec fn own_turns_touch(turns: [Turn]) -> Bool {
-  every j in 0..turns.size {
-    every i in 0..j {
-      if is_own_next(turns, i, j) { turns[j].position == end_of(turns[i]) }
-    }
+spec fn is_in_rank_order(all: [Passage]) -> Bool {
+  every j in 0..all.size {
+    every i in 0..j { all[i].rank <= all[j].rank }
   }
 }
 
-spec fn are_passages(turns: [Turn], speeches: [Speech]) -> Bool {
-  (every turn in turns {
-    is_passage(turn, pieces_of(speeches, turn.speaker))
-      and turn.rank == rank_of(speeches, turn.speaker)
-  }) and every speaker: Name { is_gapless(turns_by(turns, speaker)) }
-}
-
-spec fn is_in_rank_order(turns: [Turn], speeches: [Speech]) -> Bool {
-  every j in 0..turns.size {
-    every i in 0..j {
-      rank_of(speeches, turns[i].speaker) <= rank_of(speeches, turns[j].speaker)
-    }
-  }
-}
-
-spec fn are_passages_in_time_order(turns: [Turn], speeches: [Speech]) -> Bool {
-  every i in 1..turns.size {
-    a = turns[i - 1]
-    b = turns[i]
-    a.at < b.at or (a.at == b.at and rank_of(speeches, a.speaker) <= rank_of(speeches, b.speaker))
+// These two are the same order, by time and then by rank. The sort gives it for neighboring
+// passages, and `join` needs it of any two turns, since it looks back past other speakers'.
+spec fn are_passages_in_time_order(all: [Passage]) -> Bool {
+  every i in 1..all.size {
+    not is_before(all[i].at, all[i].rank, all[i - 1].at, all[i - 1].rank)
   }
 }
 
@@ -80,34 +65,90 @@ spec fn are_turns_in_time_order(turns: [Turn]) -> Bool {
   }
 }
 
+spec fn own_turns_touch(turns: [Turn]) -> Bool {
+  every j in 0..turns.size {
+    every i in 0..j {
+      if is_own_next(turns, i, j) { turns[j].position == end_of(turns[i]) }
+    }
+  }
+}
+
 // `latest` has the index of each speaker's last turn.
 spec fn has_latest(latest: Map<Name, Size>, turns: [Turn]) -> Bool {
   (every speaker, own in latest { own < turns.size and turns[own].speaker == speaker })
     and every i, turn in turns { latest.get(turn.speaker) is some(own) and i <= own }
 }
 
-proof fn follows_own(turns: [Turn], i: Size) {
-  require i < turns.size, is_gapless(turns_by(turns, turns[i].speaker))
-  claim if turns_by(turns[..i], turns[i].speaker).last() is some(last) {
-    turns[i].position == end_of(last)
+spec fn has_own_rank(turn: Turn, speeches: [Speech]) -> Bool {
+  turn.rank < speeches.size and turn.rank == rank_of(speeches, turn.speaker)
+}
+
+// Each speaker's turns hold just the text of their passages.
+spec fn holds_text_of(turns: [Turn], all: [Passage], speeches: [Speech]) -> Bool {
+  every rank, speech in speeches {
+    said_by(turns, speech.speaker) == text_in(passages_by(all, rank), speech.pieces)
   }
 }
 
-proof fn last_turn_grows(before: [Turn], after: [Turn], own: Size, passage: Turn, speaker: Name) {
+// This speaker's turns have gained these symbols, and nobody else's text has changed.
+spec fn has_added(after: [Turn], before: [Turn], speaker: Name, symbols: [Symbol]) -> Bool {
+  every other: Name {
+    said_by(after, other) == said_by(before, other) + if other == speaker { symbols } else { [] }
+  }
+}
+
+proof fn own_order_is_unique(one: [Passage], other: [Passage], rank: Int) {
+  require is_in_own_order(one), is_in_own_order(other), is_permutation(one, other)
+  claim passages_by(one, rank) == passages_by(other, rank)
+
+  own_passages_ascend(one, rank)
+  own_passages_ascend(other, rank)
+  permutation_filter(one, other, passage => passage.rank == rank)
+  same_members_sorted(
+    passages_by(one, rank),
+    passages_by(other, rank),
+    (a, b) => a.position < b.position,
+  )
+}
+
+proof fn own_passages_ascend(all: [Passage], rank: Int) {
+  require is_in_own_order(all)
+  claim passages_by(all, rank).strictly_sorted((a, b) => a.position < b.position)
+
+  if all.size > 0 { own_passages_ascend(all[..all.size - 1], rank) }
+}
+
+proof fn follows_own(all: [Passage], i: Size) {
+  require i < all.size, is_gapless(passages_by(all, all[i].rank))
+  claim if passages_by(all[..i], all[i].rank).last() is some(last) { all[i].position == last.end }
+}
+
+proof fn last_turn_grows(before: [Turn], after: [Turn], own: Size, symbols: [Symbol]) {
   require own < before.size, after.size == before.size
   require every i, turn in before { i == own or after[i] == turn }
-  require every i, turn in before { i <= own or turn.speaker != passage.speaker }
-  require before[own].speaker == passage.speaker, after[own].speaker == passage.speaker
-  require after[own].symbols == before[own].symbols + passage.symbols
-  claim said_by(after, speaker) == said_by(before, speaker) + said_by([passage], speaker)
+  require every i, turn in before { i <= own or turn.speaker != before[own].speaker }
+  require after[own].speaker == before[own].speaker
+  require after[own].symbols == before[own].symbols + symbols
+  claim has_added(after, before, before[own].speaker, symbols)
 
   size = before.size - 1
   if own < size {
-    last_turn_grows(before[..size], after[..size], own, passage, speaker)
+    last_turn_grows(before[..size], after[..size], own, symbols)
   } else {
     prove after[..size] == before[..size]
   }
 
   prove before == before[..size] + [before[size]]
   prove after == after[..size] + [after[size]]
+}
+
+proof fn text_keeps_up(after: [Turn], before: [Turn], all: [Passage], i: Size, speeches: [Speech]) {
+  require has_each_speaker_once(speeches), i < all.size, all[i].rank < speeches.size
+  require holds_text_of(before, all[..i], speeches)
+
+  spec speech = speeches[all[i].rank]
+
+  require has_added(after, before, speech.speaker, symbols_in(all[i], speech.pieces))
+
+  claim holds_text_of(after, all[..i + 1], speeches)
 }
