@@ -1,6 +1,6 @@
 // The receiving end of a call. Each speaker has their own inbox, and their text comes from that
 // alone.
-part replies, new_lines, late_words, proofs/call
+part proofs/call, proofs/taking_turns, proofs/new_lines, proofs/late_words
 
 import ./changes { Note }
 import ./inbox { Inbox, is_cut_at, nothing_counts_twice }
@@ -122,7 +122,7 @@ fn Call.timeline(self) -> Timeline {
   prove every speaker, inbox in @inboxes {
     is_permutation(everyone.times, inbox.times_pressed() + times_of_others(@inboxes, speaker))
   } by {
-    others_are_the_rest(@inboxes, speaker)
+    all_keys_are_own_and_others(@inboxes, speaker)
   }
 
   everyone

@@ -54,7 +54,7 @@ pub fn is_answered(start: Millis, end: Millis, own: Timeline, everyone: Timeline
       result == is_answer(others, start, end)
     }
   } by {
-    others_are_the_rest(everyone.times, own.times, others, start, end)
+    counts_decide_the_answer(everyone.times, own.times, others, start, end)
   }
 
   first = start + quiet_around_answer_ms
@@ -102,7 +102,7 @@ proof fn count_of_run(times: [Millis], first: Int, last: Int, from: Int, to: Int
   }
 }
 
-proof fn others_are_the_rest(
+proof fn counts_decide_the_answer(
   everyone: [Millis],
   own: [Millis],
   others: [Millis],

@@ -62,3 +62,37 @@ spec fn time_of(event: screen.Event) -> Millis {
     :gap(_, at) => at
   }
 }
+
+// Nothing that's typed after a long pause takes its time from what was erased before it.
+proof fn old_erasing_is_forgotten(
+  events: [screen.Event],
+  others: [Millis],
+  resumed: Size,
+  earliest: Millis,
+) {
+  require starts_afresh(events, others, resumed, earliest)
+
+  spec progress = screen.replayed(events, (start, end) => pauses.is_answer(others, start, end))
+  spec kept = untouched(events, resumed)
+  claim if progress.erased_first_at is some(at) { at >= earliest }
+  claim every position, piece in progress.pieces {
+    if position >= kept { piece.first_at >= earliest }
+  }
+
+  earlier = events[..events.size - 1]
+  screen.same_text(events, (start, end) => pauses.is_answer(others, start, end))
+  screen.same_text(earlier, (start, end) => pauses.is_answer(others, start, end))
+  untouched_is_the_same(earlier, resumed)
+  if resumed < earlier.size { old_erasing_is_forgotten(earlier, others, resumed, earliest) }
+}
+
+proof fn untouched_is_the_same(events: [screen.Event], since: Size) {
+  require since <= events.size
+
+  spec kept = untouched(events, since)
+  spec before = screen.left_standing(events[..since])
+  spec after = screen.left_standing(events)
+  claim 0 <= kept <= min(before.size, after.size) and before[..kept] == after[..kept]
+
+  if since < events.size { untouched_is_the_same(events[..events.size - 1], since) }
+}

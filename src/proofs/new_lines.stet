@@ -45,8 +45,19 @@ spec fn is_first_to_read(text: [screen.Symbol], from: Size, position: Int) -> Bo
     and not screen.is_blank(text[position])
 }
 
-spec fn is_all_blank(text: [screen.Symbol], from: Int, to: Int) -> Bool {
-  every i, symbol in text {
-    if from <= i < to { screen.is_blank(symbol) }
+// The first thing to read after an Enter begins a line. Until there is one, the next will.
+proof fn place_stays(events: [screen.Event], others: [Millis], enter: Size, kept: Size) {
+  require leaves_words_alone(events, enter, kept)
+
+  spec progress = screen.replayed(events, (start, end) => pauses.is_answer(others, start, end))
+  spec text = screen.left_standing(events)
+  claim if is_all_blank(text, kept, text.size) { progress.is_new_line }
+  claim every position, piece in progress.pieces {
+    if is_first_to_read(text, kept, position) { piece.begins_line }
   }
+
+  earlier = events[..events.size - 1]
+  screen.same_text(events, (start, end) => pauses.is_answer(others, start, end))
+  screen.same_text(earlier, (start, end) => pauses.is_answer(others, start, end))
+  if enter < earlier.size { place_stays(earlier, others, enter, kept) }
 }
