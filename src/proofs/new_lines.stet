@@ -27,7 +27,7 @@ pub proof fn new_lines_are_in_order(
 
   speaker = printed[i].speaker
   place_stays(events, times_of_others(call.inboxes, speaker), enter, kept)
-  turns.line_starts_in_order(speeches, notes, i, a, j)
+  turns.passages_start_in_order(speeches, notes, i, a, j)
 }
 
 // The speaker pressed Enter when all their words were in the first `kept` symbols, and never

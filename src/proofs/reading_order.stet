@@ -1,4 +1,4 @@
-// When people wait for each other, the order of turns is the order in which they typed.
+// How the order of turns follows the order of typing, for the proofs of rules 7, 8 and 15.
 part of turns
 
 // Nobody's clock goes back, and whenever someone else types in a speaker's pause, it's answered.
@@ -56,26 +56,8 @@ pub proof fn printed_as_typed(
   }
 }
 
-// A piece that begins a line was typed no later than any turn that's printed below it began.
-pub proof fn line_starts_in_order(speeches: [Speech], notes: [Millis], i: Size, a: Size, j: Size) {
-  require has_each_speaker_once(speeches)
-
-  spec turns = arrange(speeches, notes)
-
-  require i < j < turns.size, a < turns[i].symbols.size
-
-  spec pieces = pieces_of(speeches, turns[i].speaker)
-  spec start = turns[i].position + a
-
-  require pieces[start].begins_line, not is_blank(pieces[start].symbol)
-
-  claim pieces[start].at <= turns[j].at
-
-  order_carries(turns, speeches, notes, i, j)
-  passage_first_at_ascends(pieces, start, end_of(turns[i]) - 1)
-}
-
-// The same goes for any piece that begins a passage, with the time of what it corrects.
+// A piece that begins a passage was first typed no later than any turn that's printed below it
+// began. If it's no correction, as at the start of a line, that's its own time.
 pub proof fn passages_start_in_order(
   speeches: [Speech],
   notes: [Millis],
