@@ -113,7 +113,9 @@ fn read_call(input: Path?) -> (Call, u8) {
 fn transcribe(take receiver: Call, shows_changes: Bool, end: Until?) -> Text {
   if end is some(given) { receiver.hang_up_at(given.last) }
   notes = if shows_changes { receiver.notes() } else { [] }
-  transcript.label(transcript.write(receiver.speeches(), notes), end)
+  speeches = receiver.speeches()
+  drop(receiver)  // A long call's keystrokes take a lot of memory, which writing can use again.
+  transcript.label(transcript.write(speeches, notes), end)
 }
 
 fn report_line(exit_code: u8, line_number: Int, message: LogLine) -> u8 {
