@@ -81,6 +81,5 @@ These add to SPEC.md and README.md, and use README.md's terms.
 - A packet that can't be read counts as lost. It's reported, and so is one whose numbers don't count up,
   whose speaker isn't in the header, or that contradicts a copy earlier in the file.
 - Keystrokes after a hang-up are reported once for each speaker, with a count and no line number.
-- A saved call is in this program's own format. It repeats keystrokes as real-time text does
-  (RFC 4103), but it isn't RTP, and calls that other software saved aren't read.
+- A saved call repeats keystrokes as real-time text does (RFC 4103), but it isn't RTP.
 - The transcript doesn't wrap lines.

@@ -1,26 +1,26 @@
 # livetext
 
-In a live text call, words appear letter by letter as they're typed. Each packet carries the new
-keystrokes, and copies from the packets before it. `livetext` rebuilds a saved call as a transcript
-to keep. It repairs lost packets from the copies, applies each speaker's backspaces to their own
-words, and writes `[text lost]` where no copy arrived.
+`livetext` turns a saved live text call into a transcript that's easy to read and to keep. In a live text
+call, people type to each other, and each letter appears as soon as it's typed. The program is meant for
+a deaf care home resident who talks with relatives that way, and for the relative or nurse who prints the
+call for them afterward.
 
-## Use
+A call travels in small packets, and some get lost on the way. So each packet also carries copies of the
+last few keystrokes. `livetext` fills the gaps from those copies, takes out what each person erased, and
+sets out the rest in turns. Where no copy arrived, it writes `[text lost]`, which this page calls a mark.
 
-Build it with `stet build`, which writes `tmp/main`.
+It runs in a terminal, and has two commands. `decode` prints the transcript of a saved call. `encode`
+makes a saved call from a file that says who typed what, and when. The program only reads calls in
+[its own format](#a-saved-call), and not those that other software saved.
 
+## Try it
+
+Run these in the project's folder. The first builds the program as `tmp/main`, the second makes a saved
+call from [a sample of typing](examples/sunday.typing), and the third prints its transcript.
+
+    stet build
     tmp/main encode examples/sunday.typing > tmp/sunday.call
-    tmp/main decode tmp/sunday.call > tmp/sunday.txt
-
-Both commands read standard input if no file is named. `encode --copies N` repeats each keystroke in
-N later packets (0 to 9, and 2 by default). `decode --changes` adds notes that show what was
-[changed after a reply](#changes-after-a-reply), and `decode --until TIME` prints only
-[the call up to that time](#part-of-a-call).
-
-A packet is one line, so you can lose some by deleting lines. `sed 95,96d` changes nothing in the
-transcript, but seven in a row are too many:
-
-    sed 95,101d tmp/sunday.call | tmp/main decode
+    tmp/main decode tmp/sunday.call
 
 ```text
 Ann (0:00)
@@ -33,6 +33,24 @@ Ann (0:13)
   Good! Ben and I will visit on Sunday at 3.
 
 Edith (0:23)
+  Lovely. Please bring my blue cardigan.
+
+Ann (0:33)
+  Will do ❤️
+```
+
+Each heading says who spoke, and how far into the call they began. To keep the transcript in a file, add
+`> tmp/sunday.txt` to the last command.
+
+Each packet is one line of the saved call, so you can see what a bad connection does by deleting lines.
+Losing lines 95 and 96 changes nothing, but seven in a row are too many to repair:
+
+    sed 95,101d tmp/sunday.call | tmp/main decode
+
+The transcript now ends like this:
+
+```text
+Edith (0:23)
   Lovely. Please br[text lost]blue cardigan.
 
 Ann (0:33)
@@ -43,6 +61,91 @@ with it, so the words just before it may be wrong. What's missing:
   Edith: 7 keystrokes
 ```
 
+## How far you can trust it
+
+Some of the program is proved, which means that a computer has checked its logic for every possible call.
+It's proved that each keystroke counts just once, as long as one copy of it arrived. Where typing never
+arrived there's a mark, and no backspace can remove it. One person's erasing never touches another's
+words, and each person's turns hold all their words that arrived and weren't erased, in order.
+
+The proofs take the program a step at a time. Reading the saved file, and passing the call from one step
+to the next, are only tested, which means that they've been tried on many sample calls. The proofs also
+take the saved call at its word, so a damaged file can give a wrong or repeated letter, with no mark.
+
+A transcript can still mislead. The program judges whose turn it is by timing, so an answer can sometimes
+appear above its question. Someone can also seem to agree to words that were changed after they replied.
+So if something matters, such as a dose or a date, check it with the person who said it.
+
+The full lists of [what's proved](#whats-proved) and [what's only tested](#whats-only-tested) are at the
+end of this page.
+
+## Seeing what was changed: `--changes`
+
+A transcript shows only the words that weren't erased. Say that Ann asks "Come on Monday?", Edith says
+"Yes", and Ann then changes it to "Friday?". The transcript has Edith agreeing to Friday.
+`decode --changes` adds a note that shows what she really agreed to:
+
+    tmp/main encode examples/monday.typing | tmp/main decode --changes
+
+```text
+Ann (0:00)
+  Come on Friday?
+
+Edith (0:05)
+  Yes
+
+Ann changed this after a reply (0:09)
+  Was: Come on Monday?
+  Now: Come on Friday?
+
+Edith (0:15)
+  Oh
+```
+
+The notes don't catch every change. [Changes after a reply](#changes-after-a-reply) has the exact rule,
+and what it can miss.
+
+## Showing part of a call: `--until`
+
+To show someone the start of a call without the talk that came after it, print it as it stood at a
+given time:
+
+    tmp/main encode examples/monday.typing | tmp/main decode --until 0:08
+
+```text
+The call until 0:08
+
+Ann (0:00)
+  Come on Monday?
+
+Edith (0:05)
+  Yes
+```
+
+**Read the part before you show it.** Words that were erased later still stand in it.
+
+**This can name someone who only joined later.** A lost keystroke has no time, so if it may have been
+early enough, it's marked and counted as missing. If a later speaker's first keystrokes were lost, their
+name is shown with that mark.
+
+Write the time exactly as a heading shows it, such as `0:08` or `1:02:03`. Anything else, such as `8`,
+`05:00` or `75:00`, is refused. The first line always gives the time, even if it's after the call's end.
+
+The call reads as though everyone had hung up at the end of that second, even inside a word. So `0:08`
+takes a key at 8.999 seconds, but not one at 9. With `--changes`, notes come only from the keys that count.
+
+- If a speaker's clock goes back, their typing still ends before their first key that's too late. So a
+  damaged time can stop a speaker early, with no mark.
+- The whole file is still checked, so damage after the time is reported too, with the same exit codes.
+
+## The command line
+
+    tmp/main encode [FILE] [--copies N]
+    tmp/main decode [FILE] [--changes] [--until TIME]
+
+Both commands read standard input if no file is named. `encode` reads [timed typing](#timed-typing), and
+`--copies N` repeats each keystroke in N later packets. N can be from 0 to 9, and is 2 by default.
+
 | Exit code | Meaning |
 |-|-|
 | 0 | It's done, even if some text was lost on the way. |
@@ -51,6 +154,11 @@ with it, so the words just before it may be wrong. What's missing:
 | 3 | The output couldn't be written. |
 
 ## Turns
+
+Turns are printed in the order that they began, and hold the text that's **left standing** once each
+speaker's backspaces have been applied. Text that's typed in place of something erased can count as a
+**correction**, which stays in the turn that it corrects. The rules below say when it does, and where
+turns are cut. NOTES.md has their finer points.
 
 Another speaker's turn can come in after Enter, after a pause of 3 seconds between words or of 10
 seconds inside a word, and at any pause that was answered, even inside a word.
@@ -79,35 +187,22 @@ ends it.
 speaker's turns, the first ends with its mark, and the second begins with it. After Enter, the mark has
 its own line. The list of what's missing counts the loss once.
 
+### Where turns can mislead
+
 Timing can't tell every answer from a correction. An answer can still land above its question if it
 begins by erasing a false start that followed no Enter, the words of the line before, or a space that
 was typed straight after the last word.
 
-Nor can it always tell a finished turn from a hunt for a key. A quicker or one-key reply can still
-leave turns joined, as can a loss that leaves just one key of a reply. A reply during a hunt for a key
-can split a word.
+Nor can it always tell a finished turn from a hunt for a key. A quicker or one-key response can
+still leave turns joined, as can a loss that leaves just one key of a response. A response during a hunt
+for a key can split a word.
+
+If someone erases a space after a mark, and retypes it after another speaker came in, that can make a
+turn that shows only `[text lost]`.
 
 ## Changes after a reply
 
-Turns show only what was left standing. If Ann asks "Come on Monday?", Edith says "Yes", and Ann changes
-it to "Friday?", they have Edith agreeing to Friday. `decode --changes` shows what she really agreed to:
-
-    tmp/main encode examples/monday.typing | tmp/main decode --changes
-
-```text
-Ann (0:00)
-  Come on Friday?
-
-Edith (0:05)
-  Yes
-
-Ann changed this after a reply (0:09)
-  Was: Come on Monday?
-  Now: Come on Friday?
-
-Edith (0:15)
-  Oh
-```
+With `--changes`, each change after a reply gets a note.
 
 A **reply** is a speaker's pause of 2 seconds or more in which anyone else pressed a key, even just one.
 Pauses and keys are counted as for turns. All the text that stood when the pause began has had the reply.
@@ -116,6 +211,8 @@ A **change** is erasing any of that text before the speaker's next reply, or the
 Erasing a space counts, and erasing only Enters doesn't. All the erasing in that stretch makes one note,
 unless the words read the same afterward. The note comes in as someone else's turn would, when the erasing
 began. NOTES.md says just where its quotes start and end.
+
+The notes have these limits:
 
 - A reply isn't seen if the speaker never paused for 2 seconds around it.
 - Adding to the text makes no note, so "Take 1", a quick "Yes" and a "0" can read "Take 10", "Yes".
@@ -127,38 +224,9 @@ began. NOTES.md says just where its quotes start and end.
 - The quotes start no later for someone who never presses Enter, and corrects the end of every turn.
   They're quoted at greater length each time.
 
-## Part of a call
-
-To show someone the start of a call without the talk that came after it, print it as it stood at a
-given time:
-
-    tmp/main encode examples/monday.typing | tmp/main decode --until 0:08
-
-```text
-The call until 0:08
-
-Ann (0:00)
-  Come on Monday?
-
-Edith (0:05)
-  Yes
-```
-
-**This can name someone who only joined later.** A lost keystroke has no time, so if it may have been
-early enough, it's marked and counted as missing. If a later speaker's first keystrokes were lost, their
-name is shown with that mark.
-
-Write the time exactly as a heading shows it, such as `0:08` or `1:02:03`. Anything else, such as `8`,
-`05:00` or `75:00`, is refused. The first line always gives the time, even if it's after the call's end.
-
-The call reads as though everyone had hung up at the end of that second, even inside a word. So `0:08`
-takes a key at 8.999 seconds, but not one at 9. With `--changes`, notes come only from the keys that count.
-
-- Words that were erased later still stand, so read the part before you show it.
-- If a speaker's clock goes back, their typing still ends before their first key that's too late.
-- The whole file is still checked, so damage after the time is reported too, with the same exit codes.
-
 ## Timed typing
+
+Timed typing is what `encode` reads. It looks like this:
 
 ```text
 # Comments and blank lines are skipped.
@@ -175,7 +243,11 @@ So that a slip doesn't invent a speaker, a name can't contain a colon (`:`), or 
 U+2010 to U+2015, or U+2212). `1 – 4 Ann: Hi` is refused, and has to be `1-4 Ann: Hi`, and
 `2 Ann:Note: two tablets` needs a space after `Ann:`. Saved calls with such names still open.
 
+A full-width colon (`：`) is accepted in a name, so `2 Ann：Note: two tablets` is spoken by `Ann：Note`.
+
 ## A saved call
+
+A saved call is what `encode` writes and `decode` reads. It has one JSON object on each line:
 
 ```json
 {"speakers":["Ann"]}
@@ -253,7 +325,8 @@ such as running out of memory.
 - Once another turn or a note has begun, a turn ends at the next place where one can come in. Only a
   correction carries it further.
 - A correction stays in its turn. It only begins a new one if someone else or a note had come in before
-  the erased text was typed. [Turns](#turns) says what counts as one, and NOTES.md how far it runs.
+  the erased text was typed. [Turns](#turns) says what counts as a correction, and NOTES.md says how far
+  it runs.
 - If an Enter arrived, the next line never starts above a turn that had already begun. That holds
   whatever false starts were erased, so long as the speaker's earlier words were left alone. A line
   starts at its first thing to read, which may be a mark.
@@ -262,7 +335,7 @@ such as running out of memory.
   that began before they resumed. If their clock went back, that's the earliest of their keys since.
 - When people take turns of two keys or more, a second or more apart, their words are in the order that
   they were typed. This is for calls in which nothing is erased or lost, no clock goes back, and each
-  speaker ends with their only hang-up. Blanks at the start of a reply can stay in the turn before.
+  speaker ends with their only hang-up. Blanks that a speaker resumes with can stay in their last turn.
 
 **Notes,** from the packets that were read to the quotes:
 
@@ -299,6 +372,8 @@ such as running out of memory.
   with the time as it was given comes first, and then a blank line if there's more.
 
 ## What's only tested
+
+These are tested, and not proved:
 
 - Which keys and times a line of timed typing stands for. It's only proved that each speaker's
   keystrokes are numbered from 0 and never go back in time.
