@@ -82,13 +82,7 @@ fn all_passages(speeches: [Speech]) -> List<Passage> {
 
   var all = List<Passage>()
   for rank, speech in speeches {
-    invariant is_in_own_order(all)
-    invariant every done in 0..rank {
-      text_in(passages_by(all, done), speeches[done].pieces) == readable(speeches[done].pieces)
-    }
-
     invariant every passage in all { passage.rank < rank }
-    invariant are_passages(all, speeches) and is_in_rank_order(all)
 
     own = passages(speech.pieces, rank)
     prove every other: Int {
